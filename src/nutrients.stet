@@ -1,0 +1,73 @@
+import ./ratio { Ratio }
+
+// The elements that fertilizer labels list. The set is closed, so that a misspelled name or an
+// oxide can't become a nutrient of its own and slip past a ceiling.
+pub table Element | symbol: Str {
+  nitrogen        | "N"
+  phosphorus      | "P"
+  potassium       | "K"
+  calcium         | "Ca"
+  magnesium       | "Mg"
+  sulfur          | "S"
+  iron            | "Fe"
+  manganese       | "Mn"
+  zinc            | "Zn"
+  boron           | "B"
+  copper          | "Cu"
+  molybdenum      | "Mo"
+  chlorine        | "Cl"
+  nickel          | "Ni"
+  silicon         | "Si"
+  sodium          | "Na"
+  cobalt          | "Co"
+  selenium        | "Se"
+  iodine          | "I"
+  vanadium        | "V"
+  aluminum        | "Al"
+}
+
+pub fn Element.with_symbol(symbol: Str) -> Element? {
+  Element.all.first_where(element => element.symbol.equals_no_case_ascii(symbol))
+}
+
+// Milligrams of each element.
+pub type Nutrients { weights: List<Ratio> } where weights.size == Element.all.size
+
+pub fn Nutrients.of(self, element: Element) -> read Ratio { @weights[Int(element)] }
+
+pub fn Nutrients.empty() -> Nutrients {
+  claim every element: Element { result.of(element).exact().is_zero() }
+
+  Nutrients { weights: List.filled(Element.all.size, Ratio(0)) }
+}
+
+pub fn Nutrients.set(edit self, element: Element, take weight: Ratio) {
+  @weights[Int(element)] = weight
+}
+
+pub fn Nutrients.has(self, element: Element) -> Bool { not @of(element).is_zero() }
+
+pub fn Nutrients.is_empty(self) -> Bool {
+  claim result == every element: Element { @of(element).exact().is_zero() }
+
+  Element.all.all(element => not @has(element))
+}
+
+pub fn Nutrients.plus(self, other: Nutrients) -> Nutrients {
+  claim every element: Element {
+    result.of(element).exact().equals(@of(element).exact().plus(other.of(element).exact()))
+  }
+
+  Nutrients { weights: List.filled_by(@weights.size, at => @weights[at].plus(other.weights[at])) }
+}
+
+pub fn Nutrients.times(self, factor: Ratio) -> Nutrients {
+  claim every element: Element {
+    result.of(element).exact().equals(@of(element).exact().times(factor.exact()))
+  }
+
+  // A zero is left alone, or its bottom would grow with every drain.
+  Nutrients {
+    weights: @weights.map(weight => if weight.is_zero() { Ratio(0) } else { weight.times(factor) }),
+  }
+}

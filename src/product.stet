@@ -1,0 +1,80 @@
+// What a bottle, a powder or a homemade concentrate holds.
+import ./nutrients { Element, Nutrients }
+import ./ratio { Ratio }
+import ./refusal { Refusal }
+import ./units { Amount, Measure }
+
+pub type Form = liquid | powder
+
+// In milligrams for each liter.
+pub type Density = Ratio where not it.is_zero()
+
+// A label can give some nutrients by weight and others by volume. Each stays as it was given, so
+// that a density is only needed by someone who measures the product the other way.
+pub data Product {
+  name: Text,
+  form: Form,
+  density: Density?,
+  per_milligram: Nutrients,
+  per_liter: Nutrients,
+}
+
+pub fn Product.new(take name: Text, form: Form) -> Product {
+  Product {
+    name,
+    form,
+    density: none,
+    per_milligram: Nutrients.empty(),
+    per_liter: Nutrients.empty(),
+  }
+}
+
+// Returns the amount's weight or volume. This is the only place where one becomes the other.
+pub fn Product.convert(self, amount: Amount, wanted: Measure) -> Ratio {
+  claim fails == (amount.measure != wanted and @density is none)
+  claim if succeeds and amount.measure == wanted { result == amount.size }
+  claim if succeeds and amount.measure != wanted and @density is some(density) {
+    match wanted {
+      :weight => result.exact() == amount.size.exact().times(density.exact())
+      :volume => result.exact().times(density.exact()).equals(amount.size.exact())
+    }
+  }
+
+  if amount.measure == wanted { return amount.size }
+  density = @density else fail Refusal(
+    "{@name} has no density, so its {amount.measure.name} can't be turned into a {wanted.name}"
+  )
+
+  match wanted {
+    :weight => amount.size.times(density)
+    :volume => amount.size.over(density)
+  }
+}
+
+pub fn Product.nutrients_in(self, amount: Amount) -> Nutrients {
+  // With no density, the product has to be measured in the way that its label is written.
+  claim fails
+    == (@density is none and match amount.measure {
+      :weight => not @per_liter.is_empty()
+      :volume => not @per_milligram.is_empty()
+    })
+
+  var found = Nutrients.empty()
+  if not @per_milligram.is_empty() { found = @per_milligram.times(@convert(amount, :weight)) }
+  if not @per_liter.is_empty() {
+    found = found.plus(@per_liter.times(@convert(amount, :volume)))
+  }
+
+  found
+}
+
+// Returns the liters that the amount is known to add to water. A powder dissolves, and the volume
+// of a weighed liquid with no density is unknown. Leaving those out can only overstate a
+// concentration, which is the safe side of a ceiling.
+pub fn Product.known_volume(self, amount: Amount) -> Ratio {
+  claim succeeds
+  claim if succeeds and amount.measure is :weight and @density is none { result.exact().is_zero() }
+
+  is_known = @form is :liquid and (amount.measure is :volume or @density is not none)
+  if is_known { @convert(amount, :volume) } else { Ratio(0) }
+}
