@@ -17,3 +17,31 @@ pub spec fn Exact.plus(self, other: Exact) -> Exact {
 pub spec fn Exact.times(self, other: Exact) -> Exact {
   Exact { top: @top * other.top, bottom: @bottom * other.bottom }
 }
+
+pub proof fn order_chains(a: Exact, b: Exact, c: Exact) {
+  require a.at_most(b), b.at_most(c)
+  claim a.at_most(c)
+}
+
+pub proof fn equality_chains(a: Exact, b: Exact, c: Exact) {
+  require a.equals(b), b.equals(c)
+  claim a.equals(c)
+
+  order_chains(a, b, c)
+  order_chains(c, b, a)
+}
+
+pub proof fn times_keeps_order(a: Exact, b: Exact, factor: Exact) {
+  claim if a.at_most(b) { a.times(factor).at_most(b.times(factor)) }
+  claim if a.equals(b) { a.times(factor).equals(b.times(factor)) }
+}
+
+// Two numbers that are cut to the same share stay in proportion.
+pub proof fn same_share(a: Exact, b: Exact, share: Exact, new_a: Exact, new_b: Exact) {
+  require new_a.equals(a.times(share)), share.times(b).equals(new_b)
+  claim new_a.times(b).equals(a.times(new_b))
+
+  times_keeps_order(new_a, a.times(share), b)
+  times_keeps_order(share.times(b), new_b, a)
+  equality_chains(new_a.times(b), a.times(share).times(b), a.times(new_b))
+}
