@@ -71,3 +71,9 @@ pub fn Nutrients.times(self, factor: Ratio) -> Nutrients {
     weights: @weights.map(weight => if weight.is_zero() { Ratio(0) } else { weight.times(factor) }),
   }
 }
+
+pub fn Nutrients.total(self, elements: [Element]) -> Ratio {
+  var sum = Ratio(0)
+  for element in elements { sum = sum.plus(@of(element)) }
+  sum
+}

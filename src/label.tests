@@ -1,0 +1,68 @@
+import ./outline { Mistake, entries }
+
+fn factors_of(definitions: [Str]) -> Factors {
+  var factors = Factors()
+  for definition in definitions {
+    var phrase = Phrase(definition)
+    factors.define(edit phrase)
+  }
+
+  factors
+}
+
+fn labeled(lines: [Str]) -> Product {
+  var product = Product("Grow", :liquid)
+  details = entries("bottle Grow\n " + lines.join("\n "))[0].details
+  read_label(edit product, details, factors_of(["P2O5 is 0.4364 P", "SO3 is 0.4 S"]))
+  product
+}
+
+fn milligrams(product: Product, amount: Str, element: Element) -> Text {
+  var phrase = Phrase(amount)
+  product.nutrients_in(phrase.amount()).of(element).in_full()
+}
+
+test "a label by weight" {
+  product = labeled([each("N 4%", "n 4 % w/w", "N 20 ppm at 0.5 g/L")])
+  expect milligrams(product, "10 g", :nitrogen) == "400"
+  expect milligrams(product, "10 mL", :nitrogen) fails Refusal { .. }
+}
+
+test "a label by volume" {
+  product = labeled([each("Ca 3.84% w/v", "Ca 38.4 g/L", "Ca 50 ppm at 1 tsp/gal")])
+  expect milligrams(product, "10 mL", :calcium) == "384"
+  expect milligrams(product, "10 g", :calcium) fails Refusal { .. }
+}
+
+test "a density can come after the nutrients" {
+  expect milligrams(labeled(["N 2%", "density 6 g/tsp"]), "1 tbsp", :nitrogen) == "360"
+}
+
+test "an oxide counts as its element" {
+  expect milligrams(labeled(["P2O5 18%"]), "1 g", :phosphorus) == "78.552"
+  expect milligrams(labeled(["SO3 225%"]), "1 g", :sulfur) == "900"
+}
+
+test "a wrong line is refused" {
+  wrong = each(
+    "K2O 38%",
+    "Nitrogen 4%",
+    "P2O5 18%",
+    "N 93%",
+    "N 4",
+    "N 4 ppm",
+    "N 4 ppm at 0 mL/L",
+    "N 4 mL/L",
+    "N 4% v/v",
+    "density 0 g/mL",
+    "density 1.2",
+    "density 1 mL/mL",
+  )
+  expect labeled(["P 8%", wrong]) fails Mistake { line: 3, .. }
+  expect labeled(["density 1 g/mL", "density 2 g/mL"]) fails Mistake { line: 3, .. }
+}
+
+test "a wrong factor is refused" {
+  wrong = each("P2O5 is 2.29 P", "P2O5 is 0 P", "P is 0.5 P", "P2O5 is 0.4 Q", "k2o is 0.8 K")
+  expect factors_of(["K2O is 0.83 K", wrong]) fails Refusal { .. }
+}
