@@ -1,0 +1,46 @@
+import ./outline { Mistake, entries }
+
+// Returns a shelf with a powder, a bottle and these concentrates.
+fn stocked(recipes: Str) -> Shelf {
+  var shelf = Shelf()
+  shelf.add_labeled(entries("powder Salt\n N 10%")[0], :powder, Factors())
+  shelf.add_labeled(entries("bottle Grow\n N 2%\n density 1.2 g/mL")[0], :liquid, Factors())
+  for entry in entries(recipes) { shelf.add_concentrate(entry) }
+  shelf
+}
+
+fn Shelf.nitrogen_in(self, dose: Str) -> Text {
+  var phrase = Phrase(dose), tank = Tank()
+  @pour(edit phrase, edit tank)
+  tank.nutrients.of(:nitrogen).in_full()
+}
+
+const stock = "concentrate Part A\n 100 g Salt\n 100 mL Grow\n makes 500 mL\n"
+
+test "a concentrate spreads its ingredients through its finished volume" {
+  expect stocked(stock).nitrogen_in("500 mL Part A") == "12400"
+  expect stocked(stock).nitrogen_in("1 mL part a") == "24.8"
+}
+
+test "a concentrate can be made from another" {
+  shelf = stocked(stock + "concentrate Weak\n makes 1 L\n 100 mL Part A")
+  expect shelf.nitrogen_in("1 mL Weak") == "2.48"
+}
+
+test "a concentrate doesn't borrow an ingredient's density" {
+  expect stocked(stock).nitrogen_in("11 g Part A") fails Refusal {
+    reason: "Part A has no density, so its weight can't be turned into a volume",
+  }
+
+  expect stocked(stock + " density 1.1 g/mL").nitrogen_in("11 g Part A") == "248"
+}
+
+test "a wrong recipe is refused" {
+  wrong_line = each("1 tsp Salt", "1 g Pepper", "1 mL A", "makes 2 L")
+  expect stocked("concentrate A\n makes 1 L\n {wrong_line}") fails Mistake { line: 3, .. }
+  expect stocked("concentrate A\n 1 g Salt\n makes 1 kg") fails Mistake { line: 3, .. }
+
+  wrong_whole =
+    each("A\n 1 g Salt", "A\n makes 0 L", "A\n 2 L Grow\n makes 1 L", "SALT\n makes 1 L")
+  expect stocked("concentrate {wrong_whole}") fails Mistake { line: 1, .. }
+}
