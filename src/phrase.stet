@@ -52,7 +52,7 @@ pub fn Phrase.name(edit self) -> Text {
   name
 }
 
-fn Phrase.is_at_number(self) -> Bool { @rest.skip(0, numerals) > 0 }
+pub fn Phrase.is_at_number(self) -> Bool { @rest.skip(0, numerals) > 0 }
 
 pub fn Phrase.number(edit self) -> Ratio {
   size = @rest.skip(0, numerals)

@@ -1,0 +1,40 @@
+import ./outline { Mistake }
+
+// These four lines leave 40 L with 100 ppm of nitrogen.
+const fed = "powder Salt\n N 10%\nwater 40 L\n2027-01-02 dose 40 g Salt\n"
+
+fn after(log: Str) -> Text {
+  tank = Notebook.read(fed + log).tank
+  "{tank.liters.in_full()} L, {tank.nutrients.of(:nitrogen).in_full()} mg"
+}
+
+test "each way to write an event" {
+  expect after(each("water 10 L", "Water to 50L", "2027-01-02 water 10 L")) == "50 L, 4000 mg"
+  expect after(each("evaporate 10 L", "evaporate to 30 L")) == "30 L, 4000 mg"
+  expect after(each("drain 10 L", "9999-12-31 drain to 30 L")) == "30 L, 3000 mg"
+  expect after(each("drain all", "drain to 0 L")) == "0 L, 0 mg"
+  expect after("evaporate all") == "0 L, 4000 mg"
+}
+
+test "topping up to a mark needs no line for the evaporation before it" {
+  expect after("water to 39 L") == after("evaporate to 35 L\nwater 4 L")
+}
+
+test "a wrong line is refused by its number" {
+  wrong = each(
+    "drain 41 L",
+    "drain to 41 L",
+    "evaporate to 41 L",
+    "water 1 kg",
+    "water -1 L",
+    "flush",
+    "dose 1 tsp Salt",
+    "dose 1 g Pepper",
+    "dose 1 g",
+    "2027-01-01 water 1 L",
+    "2027-02-30 water 1 L",
+    "  water 1 L",
+    "bottle",
+  )
+  expect after(wrong) fails Mistake { line: 5, .. }
+}
