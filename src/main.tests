@@ -10,12 +10,28 @@ test "concentrations are printed in ppm" with scenarios {
       stdout: """
         The tank holds 30 L.
 
-        Nutrient     ppm
-        N         133.33
-        Mo         <0.01
+        Nutrient     Now  Ceiling  (ppm)
+        N         133.33        -
+        Mo         <0.01        -
 
         """,
     }
+  })
+}
+
+test "a nutrient is marked when it's over its ceiling, and not when it's at it" with scenarios {
+  with_tool(() => {
+    ceilings = "oxide K2O is 0.83 K\nceiling N 100 ppm\nceiling K2O 100 mg/L\nceiling Na 0 ppm\n"
+    log = "powder Salt\n N 10%\n K 10%\nwater 40 L\ndose 40 g Salt"
+    expect run_command("-", input: ceilings + log).stdout == """
+      The tank holds 40 L.
+
+      Nutrient     Now  Ceiling  (ppm)
+      N         100.00   100.00
+      K         100.00    83.00  OVER
+      Na          0.00     0.00
+
+      """
   })
 }
 

@@ -1,5 +1,6 @@
 // Reads the grower's notebook from top to bottom, and replays its log.
 import time
+import ./ceiling { Ceiling }
 import ./factors { Factors }
 import ./outline { Entry, Line }
 import ./phrase { Phrase }
@@ -12,6 +13,7 @@ pub type Notebook {
   factors: Factors = Factors(),
   shelf: Shelf = Shelf(),
   pub readonly tank: Tank = Tank(),
+  pub readonly ceilings: List<Ceiling> = [],
   last_date: time.Date? = none,
 }
 
@@ -38,10 +40,20 @@ fn Notebook.read_entry(edit self, entry: Entry) {
 fn Notebook.read_single_line(edit self, edit phrase: Phrase) {
   if phrase.accept("oxide") {
     @factors.define(edit phrase)
+  } else if phrase.accept("ceiling") {
+    @add_ceiling(Ceiling.read(edit phrase, @factors))
   } else {
     @read_date(edit phrase)
     @read_event(edit phrase)
   }
+}
+
+fn Notebook.add_ceiling(edit self, take ceiling: Ceiling) {
+  if @ceilings.any(other => other.element == ceiling.element) {
+    fail Refusal("{ceiling.element.symbol} has a ceiling already")
+  }
+
+  @ceilings.push(ceiling)
 }
 
 // A date is optional. It's only used to catch a line that was put in the wrong place.

@@ -38,3 +38,8 @@ test "a wrong line is refused by its number" {
   )
   expect after(wrong) fails Mistake { line: 5, .. }
 }
+
+test "a ceiling that couldn't be applied is refused" {
+  wrong = each("Nitrogen 200 ppm", "P2O5 100 ppm", "K 200", "K 2%", "n 150 ppm")
+  expect after("ceiling N 200 ppm\nceiling {wrong}") fails Mistake { line: 6, .. }
+}

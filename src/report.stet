@@ -6,13 +6,19 @@ import ./ratio { Ratio }
 
 pub fn concentrations(notebook: Notebook) -> Text {
   tank = notebook.tank
-  heading = "The tank holds {liters_text(tank.liters)}.\n"
-  elements = Element.all.filter(element => tank.nutrients.has(element))
-  if elements.is_empty() { return heading }
+  var rows: List<List<Text>> = [["Nutrient", "Now", "Ceiling", "(ppm)"]]
+  for element in Element.all {
+    ceiling = notebook.ceilings.first_where(each => each.element == element)
+    if ceiling is none and not tank.nutrients.has(element) { continue }
+    var row: List<Text> = [element.symbol, ppm_text(tank.ppm(element))]
+    row.push(ppm_text(ceiling?.ppm))
+    if ceiling is some(limit) and limit.room_in(tank) is none { row.push("OVER") }
+    rows.push(row)
+  }
 
-  var rows: List<List<Text>> = [["Nutrient", "ppm"]]
-  for element in elements { rows.push([element.symbol, ppm_text(tank.ppm(element))]) }
-  "{heading}\n{unicode.format_table(rows, [:left, :right])}"
+  heading = "The tank holds {liters_text(tank.liters)}.\n"
+  if rows.size == 1 { return heading }
+  "{heading}\n{unicode.format_table(rows, [:left, :right, :right])}"
 }
 
 fn ppm_text(ppm: Ratio?) -> Text { ppm.map(known => rounded(known)) else "-" }
