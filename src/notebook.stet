@@ -2,11 +2,13 @@
 import time
 import ./ceiling { Ceiling }
 import ./factors { Factors }
+import ./mix { Mix }
 import ./outline { Entry, Line }
 import ./phrase { Phrase }
 import ./ratio { Ratio }
 import ./refusal { Refusal }
 import ./shelf { Shelf }
+import ./syringe { Syringe }
 import ./tank { Tank }
 
 pub type Notebook {
@@ -14,6 +16,8 @@ pub type Notebook {
   shelf: Shelf = Shelf(),
   pub readonly tank: Tank = Tank(),
   pub readonly ceilings: List<Ceiling> = [],
+  syringe: Syringe? = none,
+  pub readonly mix: Mix? = none,
   last_date: time.Date? = none,
 }
 
@@ -28,6 +32,7 @@ fn Notebook.read_entry(edit self, entry: Entry) {
     "bottle" => @shelf.add_labeled(entry, :liquid, @factors)
     "powder" => @shelf.add_labeled(entry, :powder, @factors)
     "concentrate" => @shelf.add_concentrate(entry)
+    "mix" => @read_mix(entry)
     else => {
       entry.heading.parse((edit phrase) => @read_single_line(edit phrase))
       if entry.details.first() is some(line) {
@@ -37,9 +42,21 @@ fn Notebook.read_entry(edit self, entry: Entry) {
   }
 }
 
+fn Notebook.read_mix(edit self, entry: Entry) {
+  if @mix is not none { fail entry.heading.mistake("there's a mix already") }
+  syringe = @syringe else fail entry.heading.mistake(
+    "the mix needs a line above it such as \"syringe 10 mL marked every 0.2 mL\""
+  )
+
+  @mix = Mix.read(entry, @shelf, syringe)
+}
+
 fn Notebook.read_single_line(edit self, edit phrase: Phrase) {
   if phrase.accept("oxide") {
     @factors.define(edit phrase)
+  } else if phrase.accept("syringe") {
+    if @syringe is not none { fail Refusal("there's a syringe already") }
+    @syringe = Syringe.read(edit phrase)
   } else if phrase.accept("ceiling") {
     @add_ceiling(Ceiling.read(edit phrase, @factors))
   } else {

@@ -1,0 +1,77 @@
+// The grower's usual mix, translated from its labels' units into syringe marks.
+import ./nutrients { Element, Nutrients }
+import ./outline { Entry }
+import ./phrase { Phrase }
+import ./ratio { Ratio }
+import ./refusal { Refusal }
+import ./shelf { Shelf }
+import ./syringe { Syringe }
+import ./tank { Tank }
+import ./units
+
+// One product of the mix. Its rate is for each liter of plain water.
+pub data Part { name: Text, marks_per_liter: Ratio, per_mark: Nutrients }
+
+pub data Mix { syringe: Syringe, parts: List<Part> }
+
+pub fn Mix.read(entry: Entry, shelf: Shelf, syringe: Syringe) -> Mix {
+  entry.heading.parse((edit phrase) => phrase.demand("mix"))
+  var parts = List<Part>()
+  for line in entry.details {
+    part = line.parse((edit phrase) => Part.read(edit phrase, shelf, syringe))
+    if parts.any(other => other.name == part.name) {
+      fail line.mistake("{part.name} is in the mix already")
+    }
+
+    parts.push(part)
+  }
+
+  mix = Mix { syringe, parts }
+  if mix.per_liter().is_empty() { fail entry.heading.mistake("this mix supplies no nutrients") }
+  mix
+}
+
+// Reads a part, such as "2 tsp/gal Grow".
+fn Part.read(edit phrase: Phrase, shelf: Shelf, syringe: Syringe) -> Part {
+  rate = phrase.rate()
+  product = shelf.find(phrase.name())
+  if product.form is :powder {
+    fail Refusal("a syringe can't measure a powder, so make a concentrate of {product.name}")
+  }
+
+  if rate.size.is_zero() { fail Refusal("a rate in the mix can't be 0") }
+  Part {
+    name: product.name,
+    marks_per_liter: product.convert(rate, :volume).over(syringe.liters_per_mark),
+    per_mark: product.nutrients_in(units.liters(syringe.liters_per_mark)),
+  }
+}
+
+// Returns what the mix supplies to one liter of plain water.
+pub fn Mix.per_liter(self) -> Nutrients {
+  var sum = Nutrients.empty()
+  for part in @parts { sum = sum.plus(part.per_mark.times(part.marks_per_liter)) }
+  sum
+}
+
+// Treats the tank as some solution of the usual strength plus some plain water, and returns the
+// liters of plain water. Strength is the total of the nutrients that the mix supplies, whichever
+// product they came from, so a new batch or brand doesn't get the same water fed twice.
+pub fn Mix.unfed_liters(self, tank: Tank) -> Ratio {
+  usual = @per_liter()
+  elements = Element.all.filter(element => usual.has(element))
+  fed_water = tank.nutrients.total(elements).over(usual.total(elements))
+
+  // A tank that's stronger than usual has no plain water.
+  tank.liters.minus(fed_water.times(@solution_per_liter())) else Ratio(0)
+}
+
+// Returns the volume of a liter of water once the mix is in it.
+fn Mix.solution_per_liter(self) -> Ratio {
+  var liters = Ratio(1)
+  for part in @parts {
+    liters = liters.plus(part.marks_per_liter.times(@syringe.liters_per_mark))
+  }
+
+  liters
+}

@@ -1,0 +1,55 @@
+import ./notebook { Notebook }
+import ./outline { Mistake }
+
+// This is eight lines long.
+const supplies = """
+  syringe 10 mL marked every 0.5 mL
+  bottle Grow
+    N 1%
+    density 1.25 g/mL
+  bottle Bloom
+    P 2%
+  powder Salt
+    N 10%
+
+  """
+
+fn mix_of(text: Str) -> Mix { Notebook.read(text).mix else panic("the test has a mix") }
+
+fn unfed_after(log: Str) -> Text {
+  text = "{supplies}mix\n 10 mL/L Grow\nwater 40 L\n{log}"
+  mix_of(text).unfed_liters(Notebook.read(text).tank).in_full()
+}
+
+test "a rate in any unit becomes marks" {
+  mix = mix_of("{supplies}mix\n {each("10 mL/L", "7.68 tsp/gal", "25 g per 2 L")} Grow")
+  expect mix.parts[0].marks_per_liter.in_full() == "20"
+  expect mix.per_liter().of(:nitrogen).in_full() == "125"
+}
+
+test "water that replaces a drain is unfed, and water that replaces evaporation isn't" {
+  expect unfed_after("") == "40"
+  expect unfed_after("dose 400 mL Grow") == "0"
+  expect unfed_after("dose 400 mL Grow\ndrain 10 L\nwater 10 L") == "10"
+  expect unfed_after("dose 400 mL Grow\nevaporate 10 L\nwater {each(0, 10)} L") == "0"
+}
+
+test "the mix's nutrients count wherever they came from, and others don't" {
+  expect unfed_after("dose 25 g Salt") == "19.8"
+  expect unfed_after("dose 900 g Bloom") == "40"
+}
+
+test "a mix that can't be measured is refused" {
+  wrong = each("1 g/L Salt", "1 g/L Bloom", "1 mL/L Bloom", "1 mL/L grow", "1 mL Grow", "1 mL/L X")
+  expect mix_of("{supplies}mix\n 1 mL/L Grow\n {wrong}") fails Mistake { line: 11, .. }
+  expect mix_of("{supplies}mix\n 0 mL/L Grow") fails Mistake { line: 10, .. }
+  expect mix_of("{supplies}mix") fails Mistake { line: 9, reason: "this mix supplies no nutrients" }
+  expect mix_of("{supplies}mix\n 1 mL/L Grow\nmix\n 2 mL/L Grow") fails Mistake { line: 11, .. }
+  expect mix_of("bottle A\n N 1 g/L\nmix\n 1 mL/L A") fails Mistake { line: 3, .. }
+}
+
+test "a wrong syringe is refused" {
+  (capacity, mark) = each(("0 mL", "1 mL"), ("1 mL", "0 mL"), ("1 mL", "0.3 mL"), ("2 g", "1 g"))
+  expect Notebook.read("syringe {capacity} marked every {mark}") fails Mistake { line: 1, .. }
+  expect Notebook.read("{supplies}syringe 1 mL marked every 1 mL") fails Mistake { line: 9, .. }
+}
