@@ -3,17 +3,33 @@ import cli
 import io
 import system
 import ./notebook { Notebook }
+import ./phrase { Phrase }
+import ./ratio { Ratio }
+import ./refusal { Refusal }
 import ./report
 
-// Prints the nutrients in a hydroponic tank.
+// Prints the nutrients in a hydroponic tank, and the next dose of the usual mix.
 data Options {
   notebook: cli.FileOrDash,  // your labels, recipes and log, or - for standard input
+  water: Text?,  // dose this much water, such as 5L, however strong the tank is. Ceilings apply
 }
 
-Options is cli.Cli { notebook as "NOTEBOOK" }
+Options is cli.Cli { notebook as "NOTEBOOK", water as "--for VOLUME" }
+
+fn Options.liters_to_feed(self) -> Ratio? {
+  var phrase = Phrase(try @water)
+  liters = phrase.volume()
+  phrase.end()
+  if liters.is_zero() { fail Refusal("the volume can't be 0") }
+  liters
+}
 
 fn main() -> u8 {
   options = cli.read<Options>("lettuce") catch e { return cli.report(e) }
+  water = options.liters_to_feed() catch refusal {
+    return io.report(2, "lettuce: --for: {system.unquoted_line(refusal.reason)}")
+  }
+
   contents = io.reader_or_stdin(options.notebook.path()).read_all() catch e {
     return io.report(2, "lettuce: {e}")
   }
@@ -23,7 +39,7 @@ fn main() -> u8 {
     return io.report(1, "lettuce: line {mistake.line}: {system.unquoted_line(mistake.reason)}")
   }
 
-  io.write_stdout(report.concentrations(notebook)) catch e {
+  io.write_stdout(report.status(notebook, water)) catch e {
     return io.report(3, "lettuce: the output is incomplete: {e}")
   }
 

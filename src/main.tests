@@ -14,6 +14,8 @@ test "concentrations are printed in ppm" with scenarios {
         N         133.33        -
         Mo         <0.01        -
 
+        No dose: the notebook has no mix.
+
         """,
     }
   })
@@ -28,8 +30,10 @@ test "a nutrient is marked when it's over its ceiling, and not when it's at it" 
 
       Nutrient     Now  Ceiling  (ppm)
       N         100.00   100.00
-      K         100.00    83.00  OVER
+      K         100.00    83.00   OVER
       Na          0.00     0.00
+
+      No dose: the notebook has no mix.
 
       """
   })
@@ -52,5 +56,52 @@ test "a notebook that can't be read" with scenarios {
     write_file("x", [u8(0xff), 0xfe])
     expect run_command("x")
       == CommandResult { exit_code: 2, stderr: "lettuce: the notebook isn't UTF-8 text\n" }
+  })
+}
+
+const example: [u8] = embed "../example.txt"
+
+test "the sample notebook" with scenarios {
+  with_tool(() => {
+    write_file("tank", example)
+    expect run_command("tank").stdout == """
+      The tank holds 40 L.
+
+      Nutrient     Now  After dose  Ceiling  (ppm)
+      N         113.13      153.94   180.00
+      P          28.66       38.96        -
+      K         130.84      177.86   220.00
+      Ca         99.61      135.65        -
+      Mg         27.66       37.69        -
+      S          28.24       38.39        -
+      Fe          1.75        2.38     4.00
+
+      Next dose: the usual mix for 10.63 L of water.
+
+      Part A   265 marks  (5 full syringes and 15 marks)
+      Part B   265 marks  (5 full syringes and 15 marks)
+      Cal-Mag   34 marks
+
+      Once it's in the tank, add this to the log:
+      dose 53 mL Part A
+      dose 53 mL Part B
+      dose 6.8 mL Cal-Mag
+
+      """
+  })
+}
+
+test "--for chooses the water to feed, and a ceiling still cuts it" with scenarios {
+  with_tool(() => {
+    write_file("tank", example)
+    expect run_command("tank --for 4L").stdout.contains("dose 20 mL Part A\n")
+    expect run_command("tank --for 10gal").stdout
+      .contains("17.16 L of water.\nThe N ceiling cuts it down from 37.85 L.\n")
+    expect run_command("tank --for 5g") == CommandResult {
+      exit_code: 2,
+      stderr: "lettuce: --for: expected a volume, but found a weight\n",
+    }
+
+    for wrong in ["5", "0L", "5L5"] { expect run_command("tank --for {wrong}").exit_code == 2 }
   })
 }

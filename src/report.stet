@@ -1,24 +1,112 @@
-// Puts the results into words. Numbers are rounded only here.
+// Puts the results into words. Concentrations are rounded only here.
+import big { Nat }
+import printf
 import unicode
+import ./dose { Dose }
+import ./mix { Mix }
 import ./notebook { Notebook }
 import ./nutrients { Element }
 import ./ratio { Ratio }
+import ./syringe { Syringe }
+import ./tank { Tank }
 
-pub fn concentrations(notebook: Notebook) -> Text {
+// Returns the concentrations and the next dose, which is for `water` liters if that's given.
+pub fn status(notebook: Notebook, water: Ratio?) -> Text {
   tank = notebook.tank
-  var rows: List<List<Text>> = [["Nutrient", "Now", "Ceiling", "(ppm)"]]
+  mix = notebook.mix
+    else return concentrations(notebook, none) + "\nNo dose: the notebook has no mix.\n"
+  if tank.liters.is_zero() {
+    return concentrations(notebook, none) + "\nNo dose: add water first.\n"
+  }
+
+  wanted = water else mix.unfed_liters(tank)
+  next = dose.suggest(mix, tank, notebook.ceilings, wanted)
+  if next.marks.all(count => count.is_zero()) {
+    return concentrations(notebook, none) + "\nNo dose: {why_none(next)}.\n"
+  }
+
+  [
+    concentrations(notebook, next.tank_after),
+    summary(next, wanted),
+    measures(mix, next),
+    log_lines(mix, next),
+  ].join("\n")
+}
+
+fn concentrations(notebook: Notebook, after_dose: Tank?) -> Text {
+  var tanks: List<Tank> = [notebook.tank], titles: List<Text> = ["Nutrient", "Now"]
+  if after_dose is some(tank) {
+    tanks.push(tank)
+    titles.push("After dose")
+  }
+
+  var rows: List<List<Text>> = [titles + ["Ceiling", "(ppm)"]]
   for element in Element.all {
     ceiling = notebook.ceilings.first_where(each => each.element == element)
-    if ceiling is none and not tank.nutrients.has(element) { continue }
-    var row: List<Text> = [element.symbol, ppm_text(tank.ppm(element))]
+    if ceiling is none and not tanks.any(tank => tank.nutrients.has(element)) { continue }
+    var row: List<Text> = [element.symbol]
+    for tank in tanks { row.push(ppm_text(tank.ppm(element))) }
     row.push(ppm_text(ceiling?.ppm))
-    if ceiling is some(limit) and limit.room_in(tank) is none { row.push("OVER") }
+    if ceiling is some(limit) and limit.room_in(notebook.tank) is none { row.push("OVER") }
     rows.push(row)
   }
 
-  heading = "The tank holds {liters_text(tank.liters)}.\n"
+  heading = "The tank holds {liters_text(notebook.tank.liters)}.\n"
   if rows.size == 1 { return heading }
-  "{heading}\n{unicode.format_table(rows, [:left, :right, :right])}"
+  "{heading}\n{unicode.format_table(rows, [:left, :right, :right, :right, :right])}"
+}
+
+fn why_none(next: Dose) -> Text {
+  if next.portion.limit is some(ceiling) {
+    "the {ceiling.element.symbol} ceiling leaves too little room"
+  } else if next.portion.liters.is_zero() {
+    "the tank is at or above the usual strength"
+  } else {
+    "each part comes to less than one mark"
+  }
+}
+
+fn summary(next: Dose, wanted: Ratio) -> Text {
+  line = "Next dose: the usual mix for {liters_text(next.portion.liters)} of water.\n"
+  ceiling = next.portion.limit else return line
+  "{line}The {ceiling.element.symbol} ceiling cuts it down from {liters_text(wanted)}.\n"
+}
+
+fn measures(mix: Mix, next: Dose) -> Text {
+  var rows = List<List<Text>>()
+  for at, part in mix.parts {
+    marks = next.marks[at]
+    var row: List<Text> = [part.name, counted(marks, "mark")]
+    if how_to_draw(marks, mix.syringe) is some(advice) { row.push("({advice})") }
+    if part.per_mark.is_empty() { row.push("(lists no nutrients, so none are counted)") }
+    rows.push(row)
+  }
+
+  unicode.format_table(rows, [:left, :right])
+}
+
+fn how_to_draw(marks: Nat, syringe: Syringe) -> Text? {
+  if marks.is_zero() { return "too little for this syringe" }
+  fills = marks.div_rem(syringe.marks_when_full) else panic("a syringe has at least one mark")
+  if fills.quotient.is_zero() { return none }
+  full = counted(fills.quotient, "full syringe")
+  if fills.remainder.is_zero() { full } else { "{full} and {counted(fills.remainder, "mark")}" }
+}
+
+// These are in mL and not marks, so that a new syringe can't change what the log says.
+fn log_lines(mix: Mix, next: Dose) -> Text {
+  var text = "Once it's in the tank, add this to the log:\n"
+  for at, part in mix.parts {
+    if next.marks[at].is_zero() { continue }
+    milliliters = Ratio.whole(next.marks[at]).times(mix.syringe.liters_per_mark).times(Ratio(1000))
+    text.add("dose {milliliters.in_full()} mL {printf.replace_control_chars(part.name)}\n")
+  }
+
+  text
+}
+
+fn counted(count: Nat, noun: Str) -> Text {
+  if count.to_u64() == 1 { "1 {noun}" } else { "{count} {noun}s" }
 }
 
 fn ppm_text(ppm: Ratio?) -> Text { ppm.map(known => rounded(known)) else "-" }

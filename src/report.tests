@@ -1,0 +1,46 @@
+const setup = """
+  syringe 10 mL marked every 1 mL
+  ceiling N 150 ppm
+  bottle Grow
+    N 50 g/L
+  bottle Iron
+    Fe 20 g/L
+  bottle Kelp
+  mix
+    2 mL/L Grow
+    0.1 mL/L Iron
+    1 mL/L Kelp
+
+  """
+
+fn status_after(log: Str) -> Text { status(Notebook.read(setup + log), none) }
+
+test "each reason for no dose" {
+  (log, reason) = each(
+    ("", "add water first"),
+    ("water 0.4 L", "each part comes to less than one mark"),
+    ("water 10 L\ndose 25 mL Grow", "the tank is at or above the usual strength"),
+    ("ceiling Fe 1 ppm\nwater 10 L\ndose 1 mL Iron", "the Fe ceiling leaves too little room"),
+  )
+  expect status_after(log).ends_with("\n\nNo dose: {reason}.\n")
+}
+
+test "a part that's too small to draw, or that lists no nutrients, is pointed out" {
+  expect status_after("water 5 L") == """
+    The tank holds 5 L.
+
+    Nutrient   Now  After dose  Ceiling  (ppm)
+    N         0.00       99.70   150.00
+
+    Next dose: the usual mix for 5 L of water.
+
+    Grow  10 marks  (1 full syringe)
+    Iron   0 marks  (too little for this syringe)
+    Kelp   5 marks  (lists no nutrients, so none are counted)
+
+    Once it's in the tank, add this to the log:
+    dose 10 mL Grow
+    dose 5 mL Kelp
+
+    """
+}
