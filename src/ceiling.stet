@@ -1,3 +1,4 @@
+import ./exact { Exact }
 import ./factors { Factors }
 import ./nutrients { Element }
 import ./phrase { Phrase }
@@ -6,6 +7,15 @@ import ./tank { Tank }
 
 // The highest concentration of an element that a suggested dose may lead to.
 pub data Ceiling { element: Element, ppm: Ratio }
+
+// True if `added` milligrams of the element are none at all, or leave the tank's concentration at
+// or under the ceiling even if they come with no water.
+pub spec fn Ceiling.allows(self, tank: Tank, added: Exact) -> Bool {
+  added.is_zero() or tank.weight(@element).plus(added).at_most(@capacity(tank))
+}
+
+// The milligrams at which the tank's concentration is just the ceiling.
+pub spec fn Ceiling.capacity(self, tank: Tank) -> Exact { @ppm.exact().times(tank.liters.exact()) }
 
 // Reads a ceiling such as "N 200 ppm". One on an oxide becomes a ceiling on its element.
 pub fn Ceiling.read(edit phrase: Phrase, factors: Factors) -> Ceiling {
@@ -17,5 +27,10 @@ pub fn Ceiling.read(edit phrase: Phrase, factors: Factors) -> Ceiling {
 
 // Returns the milligrams that still fit under the ceiling, or none if the tank is over it.
 pub fn Ceiling.room_in(self, tank: Tank) -> Ratio? {
+  claim (result is not none) == tank.weight(@element).at_most(@capacity(tank))
+  claim if result is some(room) {
+    room.exact().plus(tank.weight(@element)).equals(@capacity(tank))
+  }
+
   @ppm.times(tank.liters).minus(tank.nutrients.of(@element))
 }

@@ -1,8 +1,11 @@
 // Chooses the next dose.
+part dose_lemmas
+
 import big { Nat }
 import ./ceiling { Ceiling }
+import ./exact { Exact, equality_chains, order_chains, plus_keeps_order, times_keeps_order }
 import ./mix { Mix }
-import ./nutrients { Nutrients }
+import ./nutrients { Element, Nutrients }
 import ./ratio { Ratio }
 import ./tank { Tank }
 
@@ -15,33 +18,140 @@ pub data Dose {
   tank_after: Tank,
 }
 
+// The milligrams of an element in these marks of the first `count` parts.
+pub spec fn supplied(mix: Mix, marks: [Nat], element: Element, count: Int) -> Exact {
+  if not 0 < count <= min(mix.parts.size, marks.size) { return Exact.whole(0) }
+  per_mark = mix.parts[count - 1].per_mark.of(element).exact()
+  supplied(mix, marks, element, count - 1)
+    .plus(per_mark.times(Exact.whole(marks[count - 1].value())))
+}
+
+// True if each part gets its usual rate for `liters` of water, rounded down to a whole mark.
+pub spec fn is_usual_mix(mix: Mix, marks: [Nat], liters: Exact) -> Bool {
+  marks.size == mix.parts.size and every at, part in mix.parts {
+    due = part.marks_per_liter.exact().times(liters)
+    Exact.whole(marks[at].value()).at_most(due)
+      and not Exact.whole(marks[at].value() + 1).at_most(due)
+  }
+}
+
+// True if feeding `liters` of water leaves no room under the ceiling, so any more would break it.
+pub spec fn uses_all_room(ceiling: Ceiling, tank: Tank, per_liter: Exact, liters: Exact) -> Bool {
+  not per_liter.is_zero()
+    and ceiling.capacity(tank).at_most(tank.weight(ceiling.element).plus(per_liter.times(liters)))
+}
+
 // Returns the usual mix for `wanted` liters of water, or for as many as the ceilings allow.
 pub fn suggest(mix: Mix, tank: Tank, ceilings: [Ceiling], wanted: Ratio) -> Dose {
-  portion = largest_portion(mix.per_liter(), tank, ceilings, wanted)
+  // The harm: no nutrient is taken above its ceiling, or added once it's there.
+  claim every ceiling in ceilings {
+    ceiling.allows(tank, supplied(mix, result.marks, ceiling.element, mix.parts.size))
+  }
+
+  // The dose is the usual mix, and is for less water than was wanted only if a ceiling is reached.
+  claim is_usual_mix(mix, result.marks, result.portion.liters.exact())
+  claim result.portion.liters.exact().at_most(wanted.exact())
+  claim if result.portion.limit is some(limit) {
+    ceilings.has(limit)
+      and uses_all_room(
+        limit,
+        tank,
+        mix.usual(limit.element, mix.parts.size),
+        result.portion.liters.exact(),
+      )
+  } else {
+    result.portion.liters == wanted
+  }
+
+  portion = largest_portion(mix, tank, ceilings, wanted)
 
   // Rounding to the nearest mark could cross a ceiling.
   marks = mix.parts.map(part => part.marks_per_liter.times(portion.liters).floor())
+  prove is_usual_mix(mix, marks, portion.liters.exact())
+  prove every ceiling in ceilings {
+    ceiling.allows(tank, supplied(mix, marks, ceiling.element, mix.parts.size))
+  } by {
+    rounded_dose_is_allowed(ceiling, tank, mix, marks, portion.liters.exact())
+  }
+
   tank_after = poured(mix, marks, tank)
   Dose { portion, marks, tank_after }
 }
 
-// The room is measured at the tank's present level, without counting on the dose's own volume to
-// dilute it. So the ceilings also hold between one part and the next, in any order.
-fn largest_portion(
-  per_liter: Nutrients,
-  tank: Tank,
-  ceilings: [Ceiling],
-  wanted: Ratio,
-) -> Portion {
+fn largest_portion(mix: Mix, tank: Tank, ceilings: [Ceiling], wanted: Ratio) -> Portion {
+  claim every ceiling in ceilings { may_feed(ceiling, tank, mix, result.liters.exact()) }
+  claim result.liters.exact().at_most(wanted.exact())
+  claim if result.limit is some(limit) {
+    ceilings.has(limit)
+      and uses_all_room(
+        limit,
+        tank,
+        mix.usual(limit.element, mix.parts.size),
+        result.liters.exact(),
+      )
+  } else {
+    result.liters == wanted
+  }
+
   var portion = Portion { liters: wanted, limit: none }
-  for ceiling in ceilings {
-    if not per_liter.has(ceiling.element) { continue }
-    room = ceiling.room_in(tank) else Ratio(0)
-    liters = room.over(per_liter.of(ceiling.element))
-    if not portion.liters.at_most(liters) { portion = Portion { liters, limit: ceiling } }
+  for at, ceiling in ceilings {
+    invariant every done in 0..at { may_feed(ceilings[done], tank, mix, portion.liters.exact()) }
+    invariant portion.liters.exact().at_most(wanted.exact())
+    invariant if portion.limit is some(limit) {
+      ceilings.has(limit)
+        and uses_all_room(
+          limit,
+          tank,
+          mix.usual(limit.element, mix.parts.size),
+          portion.liters.exact(),
+        )
+    } else {
+      portion.liters == wanted
+    }
+
+    liters = most_liters(ceiling, tank, mix) else continue
+
+    if portion.liters.at_most(liters) {
+      proof may_feed_less(ceiling, tank, mix, portion.liters.exact(), liters.exact())
+    } else {
+      proof order_chains(liters.exact(), portion.liters.exact(), wanted.exact())
+      prove every done in 0..at { may_feed(ceilings[done], tank, mix, liters.exact()) } by {
+        may_feed_less(ceilings[done], tank, mix, liters.exact(), portion.liters.exact())
+      }
+
+      portion = Portion { liters, limit: ceiling }
+    }
   }
 
   portion
+}
+
+// Returns the most water that the ceiling lets the mix feed, or none if the mix lacks its element.
+// The room is measured at the tank's present level, without counting on the dose's own volume to
+// dilute it. So the ceiling also holds between one part and the next, in any order.
+fn most_liters(ceiling: Ceiling, tank: Tank, mix: Mix) -> Ratio? {
+  spec usual = mix.usual(ceiling.element, mix.parts.size)
+  claim (result is none) == usual.is_zero()
+  claim if result is some(liters) {
+    may_feed(ceiling, tank, mix, liters.exact())
+      and uses_all_room(ceiling, tank, usual, liters.exact())
+  }
+
+  nutrients = mix.per_liter()
+  per_liter = nutrients.of(ceiling.element)
+  prove per_liter.exact().equals(usual)
+  if per_liter.is_zero() { return none }
+  room = ceiling.room_in(tank) else return Ratio(0)
+  most = room.over(per_liter)
+  proof room_is_filled(
+    tank.weight(ceiling.element),
+    room.exact(),
+    ceiling.capacity(tank),
+    per_liter.exact(),
+    usual,
+    most.exact(),
+  )
+  most
 }
 
 fn poured(mix: Mix, marks: [Nat], take tank: Tank) -> Tank {

@@ -45,3 +45,18 @@ pub proof fn same_share(a: Exact, b: Exact, share: Exact, new_a: Exact, new_b: E
   times_keeps_order(share.times(b), new_b, a)
   equality_chains(new_a.times(b), a.times(share).times(b), a.times(new_b))
 }
+
+pub proof fn plus_keeps_order(a: Exact, b: Exact, c: Exact, d: Exact) {
+  require a.at_most(b), c.at_most(d)
+  claim a.plus(c).at_most(b.plus(d))
+}
+
+// A total that's right stays right when a term is added, in whatever form each is written.
+pub proof fn sum_grows(sum: Exact, term: Exact, new_sum: Exact, true_sum: Exact, true_term: Exact) {
+  require sum.equals(true_sum), term.equals(true_term), new_sum.equals(sum.plus(term))
+  claim new_sum.equals(true_sum.plus(true_term))
+
+  plus_keeps_order(sum, true_sum, term, true_term)
+  plus_keeps_order(true_sum, sum, true_term, term)
+  equality_chains(new_sum, sum.plus(term), true_sum.plus(true_term))
+}

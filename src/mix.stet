@@ -1,4 +1,5 @@
 // The grower's usual mix, translated from its labels' units into syringe marks.
+import ./exact { Exact, sum_grows }
 import ./nutrients { Element, Nutrients }
 import ./outline { Entry }
 import ./phrase { Phrase }
@@ -47,10 +48,38 @@ fn Part.read(edit phrase: Phrase, shelf: Shelf, syringe: Syringe) -> Part {
   }
 }
 
+// The milligrams of an element that the first `count` parts supply to a liter of water.
+pub spec fn Mix.usual(self, element: Element, count: Int) -> Exact {
+  if not 0 < count <= @parts.size { return Exact.whole(0) }
+  part = @parts[count - 1]
+  @usual(element, count - 1)
+    .plus(part.per_mark.of(element).exact().times(part.marks_per_liter.exact()))
+}
+
 // Returns what the mix supplies to one liter of plain water.
 pub fn Mix.per_liter(self) -> Nutrients {
+  claim every element: Element {
+    result.of(element).exact().equals(@usual(element, @parts.size))
+  }
+
   var sum = Nutrients.empty()
-  for part in @parts { sum = sum.plus(part.per_mark.times(part.marks_per_liter)) }
+  for at, part in @parts {
+    invariant every element: Element { sum.of(element).exact().equals(@usual(element, at)) }
+
+    spec before = sum
+    term = part.per_mark.times(part.marks_per_liter)
+    sum = sum.plus(term)
+    prove every element: Element { sum.of(element).exact().equals(@usual(element, at + 1)) } by {
+      sum_grows(
+        before.of(element).exact(),
+        term.of(element).exact(),
+        sum.of(element).exact(),
+        @usual(element, at),
+        part.per_mark.of(element).exact().times(part.marks_per_liter.exact()),
+      )
+    }
+  }
+
   sum
 }
 
