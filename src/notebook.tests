@@ -16,6 +16,10 @@ test "each way to write an event" {
   expect after("evaporate all") == "0 L, 4000 mg"
 }
 
+test "draining a tank that has dried out leaves its salts" {
+  expect after("evaporate all\ndrain all\nwater 1 L") == "1 L, 4000 mg"
+}
+
 test "topping up to a mark needs no line for the evaporation before it" {
   expect after("water to 39 L") == after("evaporate to 35 L\nwater 4 L")
 }
