@@ -105,3 +105,16 @@ test "--for chooses the water to feed, and a ceiling still cuts it" with scenari
     for wrong in ["5", "0L", "5L5"] { expect run_command("tank --for {wrong}").exit_code == 2 }
   })
 }
+
+test "a damaged notebook gets a report or a refusal" (position: u16, new_byte: u8?) {
+  var damaged = copy example
+  at = Int(position) % damaged.size
+  if new_byte is some(byte) { damaged[at] = byte } else { _ = damaged.remove(at) }
+  text = damaged.utf8_lossy()
+  notebook = Notebook.read(text) catch mistake {
+    expect 1 <= mistake.line <= text.lines().size
+    return
+  }
+
+  expect report.status(notebook, none).starts_with("The tank holds ")
+}

@@ -1,6 +1,7 @@
 #!/bin/sh
 # Tests the output and exit codes of the built program, $PROGRAM. It runs in an empty folder.
 set -eu
+export LC_ALL=C
 
 # Runs a command, saves what it prints in the files out and err, and checks its exit code.
 expect_exit() {
@@ -18,10 +19,46 @@ expect_text() {
   grep -qF -- "$2" "$1" || { echo "expected '$2' in $1, but got: $(cat "$1")"; exit 1; }
 }
 
-echo 'water 10 gal' > in
-echo 'The tank holds 37.85 L.' > expected
-expect_exit 0 "$PROGRAM" in
-diff expected out
+cat > tank <<'END'
+syringe 10 mL marked every 0.5 mL
+ceiling N 120 ppm
+bottle Grow
+  N 50 ppm at 1 tsp/gal
+mix
+  2 tsp/gal Grow
+water 40 L
+END
+
+# 2 tsp/gal in 40 L is 104.17 mL.
+expect_exit 0 "$PROGRAM" tank
+expect_text out 'Grow  208 marks  (10 full syringes and 8 marks)'
+
+# Once that's logged, the tank needs no more.
+grep '^dose ' out >> tank
+expect_exit 0 "$PROGRAM" - < tank
+expect_text out 'No dose'
+
+# There's room for 818.88 mg more, and a mark has 19.2 mg.
+expect_exit 0 "$PROGRAM" tank --for '10 gal'
+expect_text out 'The N ceiling cuts it down'
+expect_text out 'dose 21 mL Grow'
+
+# Ten years of daily partial drains. The tank is never emptied, so its fractions keep growing.
+awk 'BEGIN {
+  mg = 104 * 38.4
+  for (day = 0; day < 3650; day++) {
+    drained = 1 + day % 89 / 100
+    printf "dose 5 mL Grow\nevaporate to 39.7 L\ndrain %.2f L\nwater to 40 L\n", drained
+    mg = (mg + 5 * 38.4) * (1 - drained / 39.7)
+  }
+  printf " %.2f ", mg / 40 > "expected"
+}' >> tank
+expect_exit 0 "$PROGRAM" tank
+expect_text out "$(cat expected)"
+
+echo 'drain 41 L' > wrong
+expect_exit 1 "$PROGRAM" wrong
+expect_text err 'line 1: by the log, the tank holds only 0 L'
 
 expect_exit 2 "$PROGRAM" missing
 expect_text err 'no such file or folder'
