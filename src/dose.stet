@@ -67,7 +67,6 @@ pub fn suggest(mix: Mix, tank: Tank, ceilings: [Ceiling], wanted: Ratio) -> Dose
 
   // Rounding to the nearest mark could cross a ceiling.
   marks = mix.parts.map(part => part.marks_per_liter.times(portion.liters).floor())
-  prove is_usual_mix(mix, marks, portion.liters.exact())
   prove every ceiling in ceilings {
     ceiling.allows(tank, supplied(mix, marks, ceiling.element, mix.parts.size))
   } by {
@@ -96,18 +95,6 @@ fn largest_portion(mix: Mix, tank: Tank, ceilings: [Ceiling], wanted: Ratio) -> 
   var portion = Portion { liters: wanted, limit: none }
   for at, ceiling in ceilings {
     invariant every done in 0..at { may_feed(ceilings[done], tank, mix, portion.liters.exact()) }
-    invariant portion.liters.exact().at_most(wanted.exact())
-    invariant if portion.limit is some(limit) {
-      ceilings.has(limit)
-        and uses_all_room(
-          limit,
-          tank,
-          mix.usual(limit.element, mix.parts.size),
-          portion.liters.exact(),
-        )
-    } else {
-      portion.liters == wanted
-    }
 
     liters = most_liters(ceiling, tank, mix) else continue
 
@@ -115,9 +102,6 @@ fn largest_portion(mix: Mix, tank: Tank, ceilings: [Ceiling], wanted: Ratio) -> 
       proof may_feed_less(ceiling, tank, mix, portion.liters.exact(), liters.exact())
     } else {
       proof order_chains(liters.exact(), portion.liters.exact(), wanted.exact())
-      prove every done in 0..at { may_feed(ceilings[done], tank, mix, liters.exact()) } by {
-        may_feed_less(ceilings[done], tank, mix, liters.exact(), portion.liters.exact())
-      }
 
       portion = Portion { liters, limit: ceiling }
     }

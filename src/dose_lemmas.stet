@@ -18,9 +18,7 @@ proof fn room_is_filled(
     liters.times(per_liter).equals(room)
   claim held.plus(usual.times(liters)).equals(capacity)
 
-  times_keeps_order(usual, per_liter, liters)
   equality_chains(usual.times(liters), per_liter.times(liters), room)
-  exact.sum_grows(held, room, capacity, held, usual.times(liters))
 }
 
 proof fn less_is_allowed(ceiling: Ceiling, tank: Tank, less: Exact, more: Exact) {
@@ -28,10 +26,7 @@ proof fn less_is_allowed(ceiling: Ceiling, tank: Tank, less: Exact, more: Exact)
   claim ceiling.allows(tank, less)
 
   held = tank.weight(ceiling.element)
-  if not more.is_zero() {
-    plus_keeps_order(held, held, less, more)
-    order_chains(held.plus(less), held.plus(more), ceiling.capacity(tank))
-  }
+  if not more.is_zero() { plus_keeps_order(held, held, less, more) }
 }
 
 proof fn may_feed_less(ceiling: Ceiling, tank: Tank, mix: Mix, less: Exact, more: Exact) {

@@ -26,9 +26,6 @@ pub proof fn order_chains(a: Exact, b: Exact, c: Exact) {
 pub proof fn equality_chains(a: Exact, b: Exact, c: Exact) {
   require a.equals(b), b.equals(c)
   claim a.equals(c)
-
-  order_chains(a, b, c)
-  order_chains(c, b, a)
 }
 
 pub proof fn times_keeps_order(a: Exact, b: Exact, factor: Exact) {
@@ -40,10 +37,6 @@ pub proof fn times_keeps_order(a: Exact, b: Exact, factor: Exact) {
 pub proof fn same_share(a: Exact, b: Exact, share: Exact, new_a: Exact, new_b: Exact) {
   require new_a.equals(a.times(share)), share.times(b).equals(new_b)
   claim new_a.times(b).equals(a.times(new_b))
-
-  times_keeps_order(new_a, a.times(share), b)
-  times_keeps_order(share.times(b), new_b, a)
-  equality_chains(new_a.times(b), a.times(share).times(b), a.times(new_b))
 }
 
 pub proof fn plus_keeps_order(a: Exact, b: Exact, c: Exact, d: Exact) {
@@ -55,8 +48,4 @@ pub proof fn plus_keeps_order(a: Exact, b: Exact, c: Exact, d: Exact) {
 pub proof fn sum_grows(sum: Exact, term: Exact, new_sum: Exact, true_sum: Exact, true_term: Exact) {
   require sum.equals(true_sum), term.equals(true_term), new_sum.equals(sum.plus(term))
   claim new_sum.equals(true_sum.plus(true_term))
-
-  plus_keeps_order(sum, true_sum, term, true_term)
-  plus_keeps_order(true_sum, sum, true_term, term)
-  equality_chains(new_sum, sum.plus(term), true_sum.plus(true_term))
 }

@@ -64,6 +64,7 @@ pub fn Mix.per_liter(self) -> Nutrients {
 
   var sum = Nutrients.empty()
   for at, part in @parts {
+    // The sum covers the parts that are done.
     invariant every element: Element { sum.of(element).exact().equals(@usual(element, at)) }
 
     spec before = sum
