@@ -84,6 +84,13 @@ pub fn Mix.per_liter(self) -> Nutrients {
   sum
 }
 
+// Returns the position of the part that supplies the most nutrients, or the first of a tie.
+pub fn Mix.main_part(self) -> Int {
+  weights = @parts.map(part => part.per_mark.total(Element.all).times(part.marks_per_liter))
+  weights.find_where(weight => weights.all(other => other.at_most(weight)))
+    else panic("a mix has at least one part")
+}
+
 // Treats the tank as some solution of the usual strength plus some plain water, and returns the
 // liters of plain water. Strength is the total of the nutrients that the mix supplies, whichever
 // product they came from, so a new batch or brand doesn't get the same water fed twice.

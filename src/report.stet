@@ -21,8 +21,11 @@ pub fn status(notebook: Notebook, water: Ratio?) -> Text {
 
   wanted = water else mix.unfed_liters(tank)
   next = dose.suggest(mix, tank, notebook.ceilings, wanted)
-  if next.marks.all(count => count.is_zero()) {
-    return concentrations(notebook, none) + "\nNo dose: {why_none(next)}.\n"
+
+  // The minor parts alone would barely feed the tank, so they'd be suggested again on every run.
+  main = mix.main_part()
+  if next.marks[main].is_zero() {
+    return concentrations(notebook, none) + "\nNo dose: {why_none(next, mix.parts[main].name)}.\n"
   }
 
   [
@@ -56,13 +59,13 @@ fn concentrations(notebook: Notebook, after_dose: Tank?) -> Text {
   "{heading}\n{unicode.format_table(rows, [:left, :right, :right, :right, :right])}"
 }
 
-fn why_none(next: Dose) -> Text {
+fn why_none(next: Dose, main_part: Str) -> Text {
   if next.portion.limit is some(ceiling) {
     "the {ceiling.element.symbol} ceiling leaves too little room"
   } else if next.portion.liters.is_zero() {
     "the tank is at or above the usual strength"
   } else {
-    "each part comes to less than one mark"
+    "{main_part} comes to less than one mark"
   }
 }
 

@@ -18,7 +18,7 @@ fn status_after(log: Str) -> Text { status(Notebook.read(setup + log), none) }
 test "each reason for no dose" {
   (log, reason) = each(
     ("", "add water first"),
-    ("water 0.4 L", "each part comes to less than one mark"),
+    ("water 0.4 L", "Grow comes to less than one mark"),
     ("water 10 L\ndose 25 mL Grow", "the tank is at or above the usual strength"),
     ("ceiling Fe 1 ppm\nwater 10 L\ndose 1 mL Iron", "the Fe ceiling leaves too little room"),
   )
@@ -43,4 +43,11 @@ test "a part that's too small to draw, or that lists no nutrients, is pointed ou
     dose 5 mL Kelp
 
     """
+}
+
+test "what rounding leaves over isn't made up with the minor parts alone" {
+  // At this rate there's always a mark of Kelp due, and adding it never makes the tank stronger.
+  log = "water 10.4 L\ndose 20 mL Grow\ndose 1 mL Iron\ndose 104 mL Kelp"
+  notebook = Notebook.read(setup.replace("1 mL/L Kelp", "10 mL/L Kelp") + log)
+  expect status(notebook, none).ends_with("No dose: Grow comes to less than one mark.\n")
 }
