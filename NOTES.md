@@ -15,3 +15,24 @@
 5. Weight is never turned into volume, or back, without that product's own density.
 6. All that I pour in is counted, whatever units its label uses. Nothing is lost to rounding.
 7. A line that can't be understood, or can't have happened, is pointed out and never guessed at.
+
+## Other rules
+- A liquid dose raises the level by its volume. A powder doesn't, and nor does a weighed liquid
+  with no density.
+- The room under a ceiling is measured before the dose's own volume goes in, so the ceiling holds
+  whichever part is poured first. A second run may then find room for a few more marks.
+- A nutrient that's over its ceiling stops the dose only if the mix supplies it.
+- A ceiling on an oxide is converted to its element, and shown as that.
+- A logged dose is always counted, even if it breaks a ceiling.
+- No dose is suggested until the part that supplies the most nutrients comes to a whole mark. Any
+  other part that comes to less is shown as 0 marks.
+- `water to` may name a level below the log's. The difference is taken to have evaporated.
+- A tank that dries out keeps its nutrients, even through `drain all`, and gets no dose until it
+  has water.
+- A powder can't be in the mix, even with a density, since a syringe can't measure it.
+- A bottle may list no nutrients, but the mix as a whole has to supply some.
+- A label lists each element once, and its elements come to at most 100% by weight.
+- A concentrate's liquids have to fit in the volume that it makes.
+- Nothing is defined twice, so a batch with a new recipe needs a new name.
+- Dates can't go backward, and have no other effect.
+- A bare `oz` and a comma in a number are refused, since each can be read in two ways.
