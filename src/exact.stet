@@ -18,6 +18,12 @@ pub spec fn Exact.times(self, other: Exact) -> Exact {
   Exact { top: @top * other.top, bottom: @bottom * other.bottom }
 }
 
+pub spec fn Exact.over(self, divisor: Exact) -> Exact {
+  require not divisor.is_zero()
+
+  Exact { top: @top * divisor.bottom, bottom: @bottom * divisor.top }
+}
+
 pub proof fn order_chains(a: Exact, b: Exact, c: Exact) {
   require a.at_most(b), b.at_most(c)
   claim a.at_most(c)

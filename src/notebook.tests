@@ -47,3 +47,20 @@ test "a ceiling that couldn't be applied is refused" {
   wrong = each("Nitrogen 200 ppm", "P2O5 100 ppm", "K 200", "K 2%", "n 150 ppm")
   expect after("ceiling N 200 ppm\nceiling {wrong}") fails Mistake { line: 6, .. }
 }
+
+test "a dose counts the same however its product is labeled and measured" {
+  (kind, level) = each(("bottle", "40.01"), ("powder", "40"))
+  label = each("2%", "2.5% w/v", "25 g/L", "50 ppm at 2 mL/L", "60 ppm at 3 g/L")
+  amount = each("10 mL", "12.5 g")
+  expect after("{kind} Grow\n N {label}\n density 1.25 g/mL\ndose {amount} Grow")
+    == "{level} L, 4250 mg"
+}
+
+test "with no density, a dose has to be measured as its label is written" {
+  kind = each("bottle", "powder")
+  (label, same_way, other_way) = each(("2%", "12.5 g", "10 mL"), ("25 g/L", "10 mL", "12.5 g"))
+  shelf = "bottle Other\n density 1 g/mL\n{kind} Grow\n N {label}\n"
+  level = if kind == "bottle" and same_way == "10 mL" { "40.01" } else { "40" }
+  expect after("{shelf}dose {same_way} Grow") == "{level} L, 4250 mg"
+  expect after("{shelf}dose {other_way} Grow") fails Mistake { line: 9, .. }
+}

@@ -1,4 +1,5 @@
 // What a bottle, a powder or a homemade concentrate holds.
+import ./exact { Exact, sum_grows }
 import ./nutrients { Element, Nutrients }
 import ./ratio { Ratio }
 import ./refusal { Refusal }
@@ -29,9 +30,32 @@ pub fn Product.new(take name: Text, form: Form) -> Product {
   }
 }
 
+// The amount's weight or volume. It's 0 if finding it would take a density that the product lacks.
+pub spec fn Product.size_of(self, amount: Amount, wanted: Measure) -> Exact {
+  if amount.measure == wanted { return amount.size.exact() }
+  density = @density else return Exact.whole(0)
+  match wanted {
+    :weight => amount.size.exact().times(density.exact())
+    :volume => amount.size.exact().over(density.exact())
+  }
+}
+
+// The milligrams of an element that the label says are in the amount.
+pub spec fn Product.content(self, amount: Amount, element: Element) -> Exact {
+  by_weight = @per_milligram.of(element).exact().times(@size_of(amount, :weight))
+  by_volume = @per_liter.of(element).exact().times(@size_of(amount, :volume))
+  by_weight.plus(by_volume)
+}
+
+// The liters by which the amount raises a level.
+pub spec fn Product.rise(self, amount: Amount) -> Exact {
+  if @form is :liquid { @size_of(amount, :volume) } else { Exact.whole(0) }
+}
+
 // Returns the amount's weight or volume. This is the only place where one becomes the other.
 pub fn Product.convert(self, amount: Amount, wanted: Measure) -> Ratio {
   claim fails == (amount.measure != wanted and @density is none)
+  claim if succeeds { result.exact() == @size_of(amount, wanted) }
   claim if succeeds and amount.measure == wanted { result == amount.size }
   claim if succeeds and amount.measure != wanted and @density is some(density) {
     match wanted {
@@ -59,10 +83,24 @@ pub fn Product.nutrients_in(self, amount: Amount) -> Nutrients {
       :volume => not @per_milligram.is_empty()
     })
 
-  var found = Nutrients.empty()
-  if not @per_milligram.is_empty() { found = @per_milligram.times(@convert(amount, :weight)) }
-  if not @per_liter.is_empty() {
-    found = found.plus(@per_liter.times(@convert(amount, :volume)))
+  claim if succeeds {
+    every element: Element { result.of(element).exact().equals(@content(amount, element)) }
+  }
+
+  var by_weight = Nutrients.empty()
+  if not @per_milligram.is_empty() { by_weight = @per_milligram.times(@convert(amount, :weight)) }
+  if @per_liter.is_empty() { return by_weight }
+
+  by_volume = @per_liter.times(@convert(amount, :volume))
+  found = by_weight.plus(by_volume)
+  prove every element: Element { found.of(element).exact().equals(@content(amount, element)) } by {
+    sum_grows(
+      by_weight.of(element).exact(),
+      by_volume.of(element).exact(),
+      found.of(element).exact(),
+      @per_milligram.of(element).exact().times(@size_of(amount, :weight)),
+      @per_liter.of(element).exact().times(@size_of(amount, :volume)),
+    )
   }
 
   found
@@ -72,7 +110,7 @@ pub fn Product.nutrients_in(self, amount: Amount) -> Nutrients {
 // of a weighed liquid with no density is unknown. Leaving those out can only overstate a
 // concentration, which is the safe side of a ceiling.
 pub fn Product.known_volume(self, amount: Amount) -> Ratio {
-  claim succeeds
+  claim succeeds and result.exact() == @rise(amount)
   claim if succeeds and amount.measure is :weight and @density is none { result.exact().is_zero() }
 
   is_known = @form is :liquid and (amount.measure is :volume or @density is not none)

@@ -59,6 +59,7 @@ pub fn Ratio.times(self, other: Ratio) -> Ratio {
 
 pub fn Ratio.over(self, divisor: Ratio) -> Ratio {
   require not divisor.is_zero()
+  claim result.exact() == @exact().over(divisor.exact())
   claim result.exact().times(divisor.exact()).equals(@exact())
 
   Ratio { top: @top.mul(divisor.bottom), bottom: @bottom.mul(divisor.top) }
