@@ -14,6 +14,12 @@ pub spec fn Ceiling.allows(self, tank: Tank, added: Exact) -> Bool {
   added.is_zero() or tank.weight(@element).plus(added).at_most(@capacity(tank))
 }
 
+// True if the tank ends up at or under the ceiling, or else has gained none of the element.
+pub spec fn Ceiling.is_respected(self, before: Tank, after: Tank) -> Bool {
+  after.weight(@element).at_most(@capacity(after))
+    or after.weight(@element).equals(before.weight(@element))
+}
+
 // The milligrams at which the tank's concentration is just the ceiling.
 pub spec fn Ceiling.capacity(self, tank: Tank) -> Exact { @ppm.exact().times(tank.liters.exact()) }
 

@@ -3,7 +3,9 @@ part dose_lemmas
 
 import big { Nat }
 import ./ceiling { Ceiling }
-import ./exact { Exact, equality_chains, order_chains, plus_keeps_order, times_keeps_order }
+import ./exact {
+  Exact, equality_chains, order_chains, plus_keeps_order, gain_grows, times_keeps_order,
+}
 import ./mix { Mix }
 import ./nutrients { Element, Nutrients }
 import ./ratio { Ratio }
@@ -24,6 +26,21 @@ pub spec fn supplied(mix: Mix, marks: [Nat], element: Element, count: Int) -> Ex
   per_mark = mix.parts[count - 1].per_mark.of(element).exact()
   supplied(mix, marks, element, count - 1)
     .plus(per_mark.times(Exact.whole(marks[count - 1].value())))
+}
+
+// The liters in the first `count` of these marks.
+pub spec fn drawn(mix: Mix, marks: [Nat], count: Int) -> Exact {
+  if not 0 < count <= marks.size { return Exact.whole(0) }
+  drawn(mix, marks, count - 1)
+    .plus(mix.syringe.liters_per_mark.exact().times(Exact.whole(marks[count - 1].value())))
+}
+
+// True if `after` is `tank` plus these marks of the first `count` parts, and nothing else.
+pub spec fn is_poured(mix: Mix, marks: [Nat], count: Int, tank: Tank, after: Tank) -> Bool {
+  after.liters.exact().equals(tank.liters.exact().plus(drawn(mix, marks, count)))
+    and every element: Element {
+      after.weight(element).equals(tank.weight(element).plus(supplied(mix, marks, element, count)))
+    }
 }
 
 // True if each part gets its usual rate for `liters` of water, rounded down to a whole mark.
@@ -47,6 +64,10 @@ pub fn suggest(mix: Mix, tank: Tank, ceilings: [Ceiling], wanted: Ratio) -> Dose
   claim every ceiling in ceilings {
     ceiling.allows(tank, supplied(mix, result.marks, ceiling.element, mix.parts.size))
   }
+
+  // The same harm, as she'd see it in the tank once the dose is in.
+  claim every ceiling in ceilings { ceiling.is_respected(tank, result.tank_after) }
+  claim is_poured(mix, result.marks, mix.parts.size, tank, result.tank_after)
 
   // The dose is the usual mix, and is for less water than was wanted only if a ceiling is reached.
   claim is_usual_mix(mix, result.marks, result.portion.liters.exact())
@@ -74,6 +95,16 @@ pub fn suggest(mix: Mix, tank: Tank, ceilings: [Ceiling], wanted: Ratio) -> Dose
   }
 
   tank_after = poured(mix, marks, tank)
+  prove every ceiling in ceilings { ceiling.is_respected(tank, tank_after) } by {
+    allowed_dose_respects_ceiling(
+      ceiling,
+      tank,
+      tank_after,
+      supplied(mix, marks, ceiling.element, mix.parts.size),
+      drawn(mix, marks, mix.parts.size),
+    )
+  }
+
   Dose { portion, marks, tank_after }
 }
 
@@ -138,11 +169,20 @@ fn most_liters(ceiling: Ceiling, tank: Tank, mix: Mix) -> Ratio? {
   most
 }
 
-fn poured(mix: Mix, marks: [Nat], take tank: Tank) -> Tank {
+fn poured(mix: Mix, marks: [Nat], tank: Tank) -> Tank {
+  require marks.size == mix.parts.size
+  claim is_poured(mix, marks, mix.parts.size, tank, result)
+
+  var after = tank
   for at, part in mix.parts {
+    invariant is_poured(mix, marks, at, tank, after)
+
+    spec before = after
     count = Ratio.whole(marks[at])
-    tank.pour(part.per_mark.times(count), mix.syringe.liters_per_mark.times(count))
+    nutrients = part.per_mark.times(count)
+    after.pour(nutrients, mix.syringe.liters_per_mark.times(count))
+    proof one_more_is_poured(mix, marks, at, tank, before, nutrients, after)
   }
 
-  tank
+  after
 }

@@ -101,3 +101,70 @@ proof fn rounded_dose_is_allowed(
     mix.usual(ceiling.element, mix.parts.size).times(liters),
   )
 }
+
+proof fn one_more_is_poured(
+  mix: Mix,
+  marks: [Nat],
+  at: Int,
+  tank: Tank,
+  before: Tank,
+  nutrients: Nutrients,
+  after: Tank,
+) {
+  require 0 <= at < marks.size, marks.size == mix.parts.size
+
+  spec count = Exact.whole(marks[at].value())
+  spec liters = mix.syringe.liters_per_mark.exact().times(count)
+
+  require is_poured(mix, marks, at, tank, before)
+  require after.liters.exact().equals(before.liters.exact().plus(liters))
+  require every element: Element {
+    nutrients.of(element).exact().equals(mix.parts[at].per_mark.of(element).exact().times(count))
+      and after.weight(element).equals(before.weight(element).plus(nutrients.of(element).exact()))
+  }
+
+  claim is_poured(mix, marks, at + 1, tank, after)
+
+  gain_grows(
+    tank.liters.exact(),
+    drawn(mix, marks, at),
+    before.liters.exact(),
+    liters,
+    liters,
+    after.liters.exact(),
+  )
+  prove every element: Element {
+    after.weight(element).equals(tank.weight(element).plus(supplied(mix, marks, element, at + 1)))
+  } by {
+    gain_grows(
+      tank.weight(element),
+      supplied(mix, marks, element, at),
+      before.weight(element),
+      nutrients.of(element).exact(),
+      mix.parts[at].per_mark.of(element).exact().times(count),
+      after.weight(element),
+    )
+  }
+}
+
+// A dose's own volume only adds room under a ceiling.
+proof fn allowed_dose_respects_ceiling(
+  ceiling: Ceiling,
+  tank: Tank,
+  after: Tank,
+  added: Exact,
+  liters: Exact,
+) {
+  require ceiling.allows(tank, added)
+  require after.weight(ceiling.element).equals(tank.weight(ceiling.element).plus(added))
+  require after.liters.exact().equals(tank.liters.exact().plus(liters))
+  claim ceiling.is_respected(tank, after)
+
+  if not added.is_zero() {
+    prove tank.liters.exact().at_most(after.liters.exact())
+    times_keeps_order(tank.liters.exact(), after.liters.exact(), ceiling.ppm.exact())
+    weight = after.weight(ceiling.element)
+    order_chains(weight, tank.weight(ceiling.element).plus(added), ceiling.capacity(tank))
+    order_chains(weight, ceiling.capacity(tank), ceiling.capacity(after))
+  }
+}

@@ -55,3 +55,19 @@ pub proof fn sum_grows(sum: Exact, term: Exact, new_sum: Exact, true_sum: Exact,
   require sum.equals(true_sum), term.equals(true_term), new_sum.equals(sum.plus(term))
   claim new_sum.equals(true_sum.plus(true_term))
 }
+
+// The same, for what has been gained since a start.
+pub proof fn gain_grows(
+  start: Exact,
+  gain: Exact,
+  sum: Exact,
+  term: Exact,
+  true_term: Exact,
+  new_sum: Exact,
+) {
+  require sum.equals(start.plus(gain)), term.equals(true_term), new_sum.equals(sum.plus(term))
+  claim new_sum.equals(start.plus(gain.plus(true_term)))
+
+  sum_grows(sum, term, new_sum, start.plus(gain), true_term)
+  prove start.plus(gain).plus(true_term) == start.plus(gain.plus(true_term))
+}
