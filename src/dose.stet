@@ -58,31 +58,32 @@ pub spec fn uses_all_room(ceiling: Ceiling, tank: Tank, per_liter: Exact, liters
     and ceiling.capacity(tank).at_most(tank.weight(ceiling.element).plus(per_liter.times(liters)))
 }
 
+// True if the marks take no nutrient above its ceiling, and add none of one that's there already.
+// That also has to show in `tank_after`, which is the tank plus those marks.
+pub spec fn Dose.is_safe(self, mix: Mix, tank: Tank, ceilings: [Ceiling]) -> Bool {
+  is_poured(mix, @marks, mix.parts.size, tank, @tank_after) and every ceiling in ceilings {
+    ceiling.allows(tank, supplied(mix, @marks, ceiling.element, mix.parts.size))
+      and ceiling.is_respected(tank, @tank_after)
+  }
+}
+
+// True if the dose is the usual mix, for less water than was wanted only if a ceiling is reached.
+pub spec fn Dose.is_enough(self, mix: Mix, tank: Tank, ceilings: [Ceiling], wanted: Ratio) -> Bool {
+  liters = @portion.liters.exact()
+  is_usual_mix(mix, @marks, liters)
+    and liters.at_most(wanted.exact())
+    and if @portion.limit is some(limit) {
+      ceilings.has(limit)
+        and uses_all_room(limit, tank, mix.usual(limit.element, mix.parts.size), liters)
+    } else {
+      @portion.liters == wanted
+    }
+}
+
 // Returns the usual mix for `wanted` liters of water, or for as many as the ceilings allow.
 pub fn suggest(mix: Mix, tank: Tank, ceilings: [Ceiling], wanted: Ratio) -> Dose {
-  // The harm: no nutrient is taken above its ceiling, or added once it's there.
-  claim every ceiling in ceilings {
-    ceiling.allows(tank, supplied(mix, result.marks, ceiling.element, mix.parts.size))
-  }
-
-  // The same harm, as she'd see it in the tank once the dose is in.
-  claim every ceiling in ceilings { ceiling.is_respected(tank, result.tank_after) }
-  claim is_poured(mix, result.marks, mix.parts.size, tank, result.tank_after)
-
-  // The dose is the usual mix, and is for less water than was wanted only if a ceiling is reached.
-  claim is_usual_mix(mix, result.marks, result.portion.liters.exact())
-  claim result.portion.liters.exact().at_most(wanted.exact())
-  claim if result.portion.limit is some(limit) {
-    ceilings.has(limit)
-      and uses_all_room(
-        limit,
-        tank,
-        mix.usual(limit.element, mix.parts.size),
-        result.portion.liters.exact(),
-      )
-  } else {
-    result.portion.liters == wanted
-  }
+  claim result.is_safe(mix, tank, ceilings)
+  claim result.is_enough(mix, tank, ceilings, wanted)
 
   portion = largest_portion(mix, tank, ceilings, wanted)
 

@@ -25,6 +25,19 @@ fn Options.liters_to_feed(self) -> Ratio? {
 }
 
 fn main() -> u8 {
+  // All that's printed, apart from the help, is the report on a whole notebook with no mistake.
+  claim before io.write_stdout(printed) {
+    any Notebook.read returned notebook {
+      any Options.liters_to_feed returned water { printed == report.status(notebook, water) }
+    }
+  }
+
+  claim before Notebook.read(text) {
+    any io.Reader.read_all returned contents { text == contents }
+  }
+
+  claim never uses Stdout except [io.write_stdout, cli.read, cli.report]
+
   options = cli.read<Options>("lettuce") catch e { return cli.report(e) }
   water = options.liters_to_feed() catch refusal {
     return io.report(2, "lettuce: --for: {system.unquoted_line(refusal.reason)}")

@@ -12,6 +12,18 @@ import ./tank { Tank }
 
 // Returns the concentrations and the next dose, which is for `water` liters if that's given.
 pub fn status(notebook: Notebook, water: Ratio?) -> Text {
+  // The dose that's reported keeps to all of the notebook's ceilings, and is cut by nothing else.
+  claim if notebook.mix is some(mix) and not notebook.tank.liters.is_zero() {
+    wanted = water else mix.unfed_liters(notebook.tank)
+    any next: Dose {
+      next.is_safe(mix, notebook.tank, notebook.ceilings)
+        and next.is_enough(mix, notebook.tank, notebook.ceilings, wanted)
+        and result == with_dose(notebook, mix, next, wanted)
+    }
+  } else {
+    with_dose never called
+  }
+
   tank = notebook.tank
   mix = notebook.mix
     else return concentrations(notebook, none) + "\nNo dose: the notebook has no mix.\n"
@@ -20,7 +32,21 @@ pub fn status(notebook: Notebook, water: Ratio?) -> Text {
   }
 
   wanted = water else mix.unfed_liters(tank)
-  next = dose.suggest(mix, tank, notebook.ceilings, wanted)
+  with_dose(notebook, mix, dose.suggest(mix, tank, notebook.ceilings, wanted), wanted)
+}
+
+fn with_dose(notebook: Notebook, mix: Mix, next: Dose, wanted: Ratio) -> Text {
+  // The "After dose" column, the marks and the lines to log are all of the same dose.
+  claim if next.marks.get(mix.main_part()) is some(marks) and marks.value() > 0 {
+    result
+      == concentrations(notebook, next.tank_after)
+        + "\n"
+        + summary(next, wanted)
+        + "\n"
+        + measures(mix, next)
+        + "\n"
+        + log_lines(mix, next)
+  }
 
   // The minor parts alone would barely feed the tank, so they'd be suggested again on every run.
   main = mix.main_part()

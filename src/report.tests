@@ -51,3 +51,24 @@ test "what rounding leaves over isn't made up with the minor parts alone" {
   notebook = Notebook.read(setup.replace("1 mL/L Kelp", "10 mL/L Kelp") + log)
   expect status(notebook, none).ends_with("No dose: Grow comes to less than one mark.\n")
 }
+
+test "any ceiling cuts the dose that's printed, however many others there are" {
+  tightest = each(Element.all)
+  var label = "bottle All\n", ceilings = ""
+  for element in Element.all {
+    label.add(" {element.symbol} 10 g/L\n")
+    ceilings.add("ceiling {element.symbol} {if element == tightest { 7 } else { 15 }} ppm\n")
+  }
+
+  rest = "syringe 10 mL marked every 1 mL\n{label}mix\n 2 mL/L All\nwater 10 L\n"
+  printed = status(Notebook.read(each(ceilings + rest, rest + ceilings)), none)
+  expect printed.contains("The {tightest.symbol} ceiling cuts it down from 10 L.\n\nAll  7 marks\n")
+  expect printed.ends_with("log:\ndose 7 mL All\n")
+}
+
+test "the main part is the one that supplies the most, wherever it is in the mix" {
+  reordered = setup.replace("  2 mL/L Grow\n", "").replace("1 mL/L Kelp", "10 mL/L Kelp")
+  notebook = Notebook.read("{reordered}  2 mL/L Grow\nwater 10 L")
+  expect status(notebook, Ratio(4, 10)).ends_with("No dose: Grow comes to less than one mark.\n")
+  expect status(notebook, Ratio(5, 10)).ends_with("log:\ndose 5 mL Kelp\ndose 1 mL Grow\n")
+}
