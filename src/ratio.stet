@@ -1,6 +1,7 @@
 // Exact fractions of any size, so that no rounding can build up over a long log.
 import big { Nat }
-import ./exact { Exact }
+import ./exact { Exact, equality_chains }
+import ./numeral
 
 // A number that's 0 or more. It isn't kept in lowest terms, which would make a long log slow, so
 // compare two with `equals` and never with `==`.
@@ -100,6 +101,11 @@ fn divide_exactly(n: Nat, divisor: Nat) -> Nat {
 
 // Reads a decimal such as 2, 0.25 or .5, or a fraction such as 1/4.
 pub fn Ratio.read(text: Str) -> Ratio? {
+  claim if result is some(number) { numeral.value(text) == number.exact() }
+  claim if result is none {
+    numeral.value(text) is none or text.size > big.max_decimal_digits
+  }
+
   if text.cut('/') is (above, some(below)) {
     bottom = try Nat.parse_decimal(below)
     if bottom.is_zero() { return none }
@@ -113,21 +119,41 @@ pub fn Ratio.read(text: Str) -> Ratio? {
 
 // Rounds to this many decimal places, with a half going up.
 pub fn Ratio.to_fixed(self, places: Size) -> Text {
+  claim numeral.value(result) is some(written) and numeral.rounds_to(@exact(), written, places)
+
   scaled = @times(Ratio.whole(power_of_ten(places))).plus(Ratio(1, 2))
-  digits = scaled.floor().decimal().pad_start(places + 1, '0')
-  point = digits.size - places
-  if places == 0 { digits } else { "{digits[..point]}.{digits[point..]}" }
+  digits = scaled.floor()
+  proof numeral.half_goes_up(@exact(), scaled.exact(), digits.value(), places)
+  numeral.with_point(digits, places)
 }
 
 // Writes the number with no rounding: as a decimal if it has one, and otherwise as a fraction.
 pub fn Ratio.in_full(self) -> Text {
+  claim numeral.spells(result, @exact())
+
   lowest = @in_lowest_terms()
-  places = lowest.bottom.bit_length()  // A decimal that ends needs no more than this.
-  scaled = lowest.times(Ratio.whole(power_of_ten(places)))
-  if not scaled.is_whole() { return "{lowest.top}/{lowest.bottom}" }
-  lowest.to_fixed(places).without_trailing_zeros()
+  var places: Size = lowest.bottom.bit_length()  // A decimal that ends needs no more than this.
+  scaled = @times(Ratio.whole(power_of_ten(places)))
+  if not scaled.is_whole() { return numeral.fraction(lowest.top, lowest.bottom) }
+
+  // Drop the trailing zeros.
+  var digits = scaled.floor()
+  while places > 0 {
+    invariant numeral.shifted(digits.value(), places).equals(@exact())
+
+    tenth = digits.div_rem(Nat.from_u64(10)) else panic("10 isn't 0")
+    if not tenth.remainder.is_zero() { break }
+    digits = tenth.quotient
+    places -= 1
+  }
+
+  numeral.with_point(digits, places)
 }
 
 pub fn Ratio.is_whole(self) -> Bool { @at_most(Ratio.whole(@floor())) }
 
-fn power_of_ten(exponent: Size) -> Nat { Nat.from_u64(10).pow(exponent) }
+fn power_of_ten(exponent: Size) -> Nat {
+  claim result.value() == numeral.ten_to(exponent)
+
+  Nat.from_u64(10).pow(exponent)
+}
