@@ -3,12 +3,16 @@ import big { Nat }
 import printf
 import unicode
 import ./dose { Dose }
+import ./exact { Exact }
 import ./mix { Mix }
 import ./notebook { Notebook }
+import ./numeral
 import ./nutrients { Element }
 import ./ratio { Ratio }
 import ./syringe { Syringe }
 import ./tank { Tank }
+
+const log_heading = "Once it's in the tank, add this to the log:\n"
 
 // Returns the concentrations and the next dose, which is for `water` liters if that's given.
 pub fn status(notebook: Notebook, water: Ratio?) -> Text {
@@ -36,6 +40,8 @@ pub fn status(notebook: Notebook, water: Ratio?) -> Text {
 }
 
 fn with_dose(notebook: Notebook, mix: Mix, next: Dose, wanted: Ratio) -> Text {
+  require next.marks.size == mix.parts.size
+
   // The "After dose" column, the marks and the lines to log are all of the same dose.
   claim if next.marks.get(mix.main_part()) is some(marks) and marks.value() > 0 {
     result
@@ -101,9 +107,28 @@ fn summary(next: Dose, wanted: Ratio) -> Text {
   "{line}The {ceiling.element.symbol} ceiling cuts it down from {liters_text(wanted)}.\n"
 }
 
+spec fn shows_marks(row: [Text], name: Str, marks: Nat) -> Bool {
+  noun = if marks.value() == 1 { " mark" } else { " marks" }
+  row.size >= 2 and row[0] == name and row[1] == decimal(marks.value()) + noun
+}
+
 fn measures(mix: Mix, next: Dose) -> Text {
+  require next.marks.size == mix.parts.size
+
+  // Each part has a row, which begins with its name and its own marks.
+  claim any unicode.format_table(rows, _) returned laid_out {
+    result == laid_out
+      and rows.size == mix.parts.size
+      and every at, row in rows { shows_marks(row, mix.parts[at].name, next.marks[at]) }
+  }
+
   var rows = List<List<Text>>()
   for at, part in mix.parts {
+    invariant rows.size == at
+    invariant every done in 0..at {
+      shows_marks(rows[done], mix.parts[done].name, next.marks[done])
+    }
+
     marks = next.marks[at]
     var row: List<Text> = [part.name, counted(marks, "mark")]
     if how_to_draw(marks, mix.syringe) is some(advice) { row.push("({advice})") }
@@ -122,20 +147,37 @@ fn how_to_draw(marks: Nat, syringe: Syringe) -> Text? {
   if fills.remainder.is_zero() { full } else { "{full} and {counted(fills.remainder, "mark")}" }
 }
 
-// These are in mL and not marks, so that a new syringe can't change what the log says.
 fn log_lines(mix: Mix, next: Dose) -> Text {
-  var text = "Once it's in the tank, add this to the log:\n"
-  for at, part in mix.parts {
-    if next.marks[at].is_zero() { continue }
-    milliliters = Ratio.whole(next.marks[at]).times(mix.syringe.liters_per_mark).times(Ratio(1000))
-    text.add("dose {milliliters.in_full()} mL {printf.replace_control_chars(part.name)}\n")
-  }
+  require next.marks.size == mix.parts.size
+  claim result
+    == log_heading + range_list(0, mix.parts.size)
+      .flat_map(at => log_line(mix.parts[at].name, next.marks[at], mix.syringe).bytes)
 
+  var text: Text = log_heading
+  for at, part in mix.parts { text.add(log_line(part.name, next.marks[at], mix.syringe)) }
   text
 }
 
+// This is in mL and not marks, so that a new syringe can't change what the log says.
+fn log_line(name: Str, marks: Nat, syringe: Syringe) -> Text {
+  // What she logs is exactly what she poured.
+  spec poured = Exact.whole(marks.value()).times(syringe.liters_per_mark.exact())
+  claim if marks.value() == 0 {
+    result == ""
+  } else {
+    any number: Text {
+      result == "dose {number} mL {printf.replace_control_chars(name)}\n"
+        and numeral.spells(number, poured.times(Exact.whole(1000)))
+    }
+  }
+
+  if marks.is_zero() { return "" }
+  milliliters = Ratio.whole(marks).times(syringe.liters_per_mark).times(Ratio(1000))
+  "dose {milliliters.in_full()} mL {printf.replace_control_chars(name)}\n"
+}
+
 fn counted(count: Nat, noun: Str) -> Text {
-  if count.to_u64() == 1 { "1 {noun}" } else { "{count} {noun}s" }
+  if count.to_u64() == 1 { "1 {noun}" } else { "{count.decimal()} {noun}s" }
 }
 
 fn ppm_text(ppm: Ratio?) -> Text { ppm.map(known => rounded(known)) else "-" }

@@ -72,3 +72,28 @@ test "the main part is the one that supplies the most, wherever it is in the mix
   expect status(notebook, Ratio(4, 10)).ends_with("No dose: Grow comes to less than one mark.\n")
   expect status(notebook, Ratio(5, 10)).ends_with("log:\ndose 5 mL Kelp\ndose 1 mL Grow\n")
 }
+
+test "the lines that she logs are exactly what she poured" {
+  (syringe, ml_per_mark) = each(
+    ("10 mL marked every 0.2 mL", Ratio(1, 5)),
+    ("1 mL marked every 0.005 mL", Ratio(1, 200)),
+    ("1 mL marked every 1/7 mL", Ratio(1, 7)),
+    ("2 tsp marked every 1/8 tsp", Ratio(492_892_159_375, 800_000_000_000)),
+    ("1 fl oz marked every 1/9 tsp", Ratio(492_892_159_375, 900_000_000_000)),
+  )
+  text = setup.replace("10 mL marked every 1 mL", syringe) + "water 37.3 L\n"
+  printed = status(Notebook.read(text), none)
+  logged = printed.cut_text("add this to the log:\n").1 else panic("there's a dose")
+  tank = Notebook.read(text + logged).tank
+
+  poured = ["Grow", "Iron", "Kelp"].map(name => marks_shown(printed, name).times(ml_per_mark))
+  expect tank.nutrients.of(:nitrogen).equals(poured[0].times(Ratio(50)))
+  expect tank.nutrients.of(:iron).equals(poured[1].times(Ratio(20)))
+  expect tank.liters.times(Ratio(1000))
+    .equals(Ratio(37_300).plus(poured[0]).plus(poured[1]).plus(poured[2]))
+}
+
+fn marks_shown(printed: Str, name: Str) -> Ratio {
+  row = printed.cut_text("\n{name} ").1 else panic("each part has a row")
+  Ratio(row.words().list()[0].to_u64() else panic("marks are a whole number"))
+}
