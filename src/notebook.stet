@@ -97,7 +97,7 @@ fn Notebook.read_event(edit self, edit phrase: Phrase) {
   } else if phrase.accept("drain") {
     @tank.drain(liters_lost(@tank, edit phrase))
   } else if phrase.accept("dose") {
-    @shelf.pour(edit phrase, edit @tank)
+    @shelf.serving(edit phrase).pour_into(edit @tank)
   } else {
     fail phrase.expected("water, evaporate, drain, dose, or an undated entry such as bottle")
   }

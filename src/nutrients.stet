@@ -1,3 +1,4 @@
+import ./exact { Exact, same_share }
 import ./ratio { Ratio }
 
 // The elements that fertilizer labels list. The set is closed, so that a misspelled name or an
@@ -70,6 +71,29 @@ pub fn Nutrients.times(self, factor: Ratio) -> Nutrients {
   Nutrients {
     weights: @weights.map(weight => if weight.is_zero() { Ratio(0) } else { weight.times(factor) }),
   }
+}
+
+pub fn Nutrients.over(self, divisor: Ratio) -> Nutrients {
+  require not divisor.is_zero()
+  claim every element: Element {
+    result.of(element).exact().times(divisor.exact()).equals(@of(element).exact())
+  }
+
+  inverse = Ratio(1).over(divisor).in_lowest_terms()
+  divided = @times(inverse)
+  prove every element: Element {
+    divided.of(element).exact().times(divisor.exact()).equals(@of(element).exact())
+  } by {
+    same_share(
+      @of(element).exact(),
+      divisor.exact(),
+      inverse.exact(),
+      divided.of(element).exact(),
+      Exact.whole(1),
+    )
+  }
+
+  divided
 }
 
 pub fn Nutrients.total(self, elements: [Element]) -> Ratio {

@@ -75,14 +75,16 @@ pub fn Product.convert(self, amount: Amount, wanted: Measure) -> Ratio {
   }
 }
 
-pub fn Product.nutrients_in(self, amount: Amount) -> Nutrients {
-  // With no density, the product has to be measured in the way that its label is written.
-  claim fails
-    == (@density is none and match amount.measure {
-      :weight => not @per_liter.is_empty()
-      :volume => not @per_milligram.is_empty()
-    })
+// With no density, the product has to be measured in the way that its label is written.
+pub spec fn Product.lacks_density_for(self, amount: Amount) -> Bool {
+  @density is none and match amount.measure {
+    :weight => not @per_liter.is_empty()
+    :volume => not @per_milligram.is_empty()
+  }
+}
 
+pub fn Product.nutrients_in(self, amount: Amount) -> Nutrients {
+  claim fails == @lacks_density_for(amount)
   claim if succeeds {
     every element: Element { result.of(element).exact().equals(@content(amount, element)) }
   }

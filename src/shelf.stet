@@ -1,14 +1,13 @@
 // The grower's products, both bought and homemade.
 import unicode
 import ./factors { Factors }
-import ./label { read_density, read_label }
-import ./nutrients { Nutrients }
+import ./label { read_label }
 import ./outline { Entry }
 import ./phrase { Phrase }
 import ./product { Form, Product }
-import ./ratio { Ratio }
+import ./recipe
 import ./refusal { Refusal }
-import ./tank { Tank }
+import ./serving { Serving }
 
 pub type Shelf { by_name: Map<Text, Product> }
 
@@ -19,11 +18,10 @@ pub fn Shelf.find(self, name: Str) -> read Product {
     else fail Refusal("there's no bottle, powder or concentrate named \"{name}\" above this line")
 }
 
-// Reads an amount of a product, such as "12 g Masterblend", and pours it into `vessel`.
-pub fn Shelf.pour(self, edit phrase: Phrase, edit vessel: Tank) {
+// Reads an amount of a product, such as "12 g Masterblend".
+pub fn Shelf.serving(self, edit phrase: Phrase) -> Serving {
   amount = phrase.amount()
-  product = @find(phrase.name())
-  vessel.pour(product.nutrients_in(amount), product.known_volume(amount))
+  Serving { product: @find(phrase.name()), amount }
 }
 
 pub fn Shelf.add_labeled(edit self, entry: Entry, form: Form, factors: Factors) {
@@ -32,32 +30,8 @@ pub fn Shelf.add_labeled(edit self, entry: Entry, form: Form, factors: Factors) 
   @add(product)
 }
 
-// A recipe gives the finished volume, since what's dissolved changes it in ways that no label says.
 pub fn Shelf.add_concentrate(edit self, entry: Entry) {
-  var product = Product(@new_name(entry), :liquid), jug = Tank()
-  var finished: Ratio? = none
-  for line in entry.details {
-    line.parse((edit phrase) => {
-      if phrase.accept("makes") {
-        if finished is not none { fail Refusal("this recipe says what it makes already") }
-        finished = phrase.volume()
-      } else if phrase.accept("density") {
-        read_density(edit product, edit phrase)
-      } else {
-        @pour(edit phrase, edit jug)
-      }
-    })
-  }
-
-  liters = finished
-    else fail entry.heading.mistake("this recipe needs its finished volume, such as \"makes 1 L\"")
-
-  if liters.is_zero() or not jug.liters.at_most(liters) {
-    fail entry.heading.mistake("this recipe's ingredients don't fit in the volume that it makes")
-  }
-
-  product.per_liter = jug.nutrients.times(Ratio(1).over(liters).in_lowest_terms())
-  @add(product)
+  @add(recipe.concentrate(@new_name(entry), entry, self))
 }
 
 fn Shelf.add(edit self, take product: Product) {

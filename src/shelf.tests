@@ -1,4 +1,5 @@
 import ./outline { Mistake, entries }
+import ./tank { Tank }
 
 // Returns a shelf with a powder, a bottle and these concentrates.
 fn stocked(recipes: Str) -> Shelf {
@@ -11,7 +12,7 @@ fn stocked(recipes: Str) -> Shelf {
 
 fn Shelf.nitrogen_in(self, dose: Str) -> Text {
   var phrase = Phrase(dose), tank = Tank()
-  @pour(edit phrase, edit tank)
+  @serving(edit phrase).pour_into(edit tank)
   tank.nutrients.of(:nitrogen).in_full()
 }
 
