@@ -71,3 +71,19 @@ pub proof fn gain_grows(
   sum_grows(sum, term, new_sum, start.plus(gain), true_term)
   prove start.plus(gain).plus(true_term) == start.plus(gain.plus(true_term))
 }
+
+pub proof fn difference_is_unique(whole: Exact, part: Exact, rest: Exact) {
+  require part.plus(rest).equals(whole)
+  claim part.at_most(whole)
+  claim every other: Exact {
+    if other.plus(part).equals(whole) { other.equals(rest) }
+  } by {
+    equality_chains(other.plus(part), whole, part.plus(rest))
+    plus_cancels(other, rest, part)
+  }
+}
+
+proof fn plus_cancels(a: Exact, b: Exact, term: Exact) {
+  require a.plus(term).equals(term.plus(b))
+  claim a.equals(b)
+}

@@ -1,11 +1,11 @@
 // Reads the grower's notebook from top to bottom, and replays its log.
 import time
 import ./ceiling { Ceiling }
+import ./event { Event }
 import ./factors { Factors }
 import ./mix { Mix }
 import ./outline { Entry, Line }
 import ./phrase { Phrase }
-import ./ratio { Ratio }
 import ./refusal { Refusal }
 import ./shelf { Shelf }
 import ./syringe { Syringe }
@@ -14,20 +14,51 @@ import ./tank { Tank }
 pub type Notebook {
   factors: Factors = Factors(),
   shelf: Shelf = Shelf(),
-  pub readonly tank: Tank = Tank(),
+  pub readonly tank: Tank,
   pub readonly ceilings: List<Ceiling> = [],
   syringe: Syringe? = none,
   pub readonly mix: Mix? = none,
   last_date: time.Date? = none,
+  events: ProofOnly<List<Event>> = proof_only([]),
+  tanks: ProofOnly<List<Tank>>,  // at the start, and after each event
 }
+  // The tank started empty, and only the log has changed it, with each line keeping its rule.
+  claim @tanks.size == @events.size + 1
+    and @tanks[0].is_empty()
+    and @tanks[@events.size] == @tank
+    and every at, event in @events { event.leads(@tanks[at], @tanks[at + 1]) }
+
+spec fn events_read() -> [Event] { Event.read.calls.filter_map(call => call.result) }
+
+spec fn ceilings_read() -> [Ceiling] { Ceiling.read.calls.filter_map(call => call.result) }
 
 pub fn Notebook.read(text: Str) -> Notebook {
-  var notebook = Notebook {}
-  for entry in outline.entries(text) { notebook.read_entry(entry) }
+  // Each entry is read once, in order, and no event or ceiling is dropped.
+  claim before Notebook.read_entry(_, entry) {
+    any outline.entries(_) returned entries { entries.get(Notebook.read_entry.calls.size) == entry }
+  }
+
+  claim if succeeds { Notebook.read_entry.calls.size == outline.entries(text).size }
+  claim if succeeds {
+    result.events == events_read() and result.ceilings == ceilings_read()
+  }
+
+  tank = Tank()
+  var notebook = Notebook { tanks: proof_only([tank]), tank }
+  for at, entry in outline.entries(text) {
+    invariant Notebook.read_entry.calls.size == at
+    invariant notebook.events == events_read() and notebook.ceilings == ceilings_read()
+
+    notebook.read_entry(entry)
+  }
+
   notebook
 }
 
 fn Notebook.read_entry(edit self, entry: Entry) {
+  claim if succeeds { @events == old @events + events_read() }
+  claim if succeeds { @ceilings == old @ceilings + ceilings_read() }
+
   match entry.heading.text.cut(' ').0.lower_ascii() {
     "bottle" => @shelf.add_labeled(entry, :liquid, @factors)
     "powder" => @shelf.add_labeled(entry, :powder, @factors)
@@ -86,25 +117,8 @@ fn Notebook.read_date(edit self, edit phrase: Phrase) {
 }
 
 fn Notebook.read_event(edit self, edit phrase: Phrase) {
-  if phrase.accept("water") {
-    if phrase.accept("to") {
-      @tank.top_up_to(phrase.volume())
-    } else {
-      @tank.add_water(phrase.volume())
-    }
-  } else if phrase.accept("evaporate") {
-    @tank.evaporate(liters_lost(@tank, edit phrase))
-  } else if phrase.accept("drain") {
-    @tank.drain(liters_lost(@tank, edit phrase))
-  } else if phrase.accept("dose") {
-    @shelf.serving(edit phrase).pour_into(edit @tank)
-  } else {
-    fail phrase.expected("water, evaporate, drain, dose, or an undated entry such as bottle")
-  }
-}
-
-// Reads "10 L", "to 30 L" or "all".
-fn liters_lost(tank: Tank, edit phrase: Phrase) -> Ratio {
-  if phrase.accept("all") { return tank.liters }
-  if phrase.accept("to") { tank.level_less(phrase.volume()) } else { phrase.volume() }
+  event = Event.read(edit phrase, @shelf)
+  event.apply(edit @tank)
+  @events = proof_only(@events + [event])
+  @tanks = proof_only(@tanks + [@tank])
 }

@@ -8,6 +8,10 @@ pub type Tank { pub readonly liters: Ratio, pub readonly nutrients: Nutrients }
 
 pub spec fn Tank.weight(self, element: Element) -> Exact { @nutrients.of(element).exact() }
 
+pub spec fn Tank.is_empty(self) -> Bool {
+  @liters.exact().is_zero() and every element: Element { @weight(element).is_zero() }
+}
+
 pub fn Tank.new() -> Tank { Tank { liters: Ratio(0), nutrients: Nutrients.empty() } }
 
 // Returns the concentration in mg/L, or none if the tank is dry.

@@ -1,0 +1,111 @@
+// One line of the log, and what it does to the tank.
+import ./exact { Exact, difference_is_unique }
+import ./nutrients { Element }
+import ./phrase { Phrase }
+import ./ratio { Ratio }
+import ./serving { Serving }
+import ./shelf { Shelf }
+import ./tank { Tank }
+
+// Water that left the tank. Volumes here and in an Event are in liters.
+pub type Loss = of(Ratio) | down_to(Ratio) | everything
+
+pub type Event = water(Ratio) | water_to(Ratio) | evaporate(Loss) | drain(Loss) | dose(Serving)
+
+// True if the event takes the tank from `before` to `after`.
+pub spec fn Event.leads(self, before: Tank, after: Tank) -> Bool {
+  (was, now) = (before.liters.exact(), after.liters.exact())
+  is_only_water = after.nutrients == before.nutrients
+  match self {
+    :water(liters) => is_only_water and now.equals(was.plus(liters.exact()))
+    :water_to(level) => is_only_water and now.equals(level.exact())
+    :evaporate(loss) => is_only_water and loss.lowers(was, now)
+    :drain(loss) => is_in_proportion(before, after) and loss.lowers(was, now)
+    :dose(serving) => serving.is_added(before, after)
+  }
+}
+
+spec fn Loss.lowers(self, was: Exact, now: Exact) -> Bool {
+  match self {
+    :of(liters) => now.plus(liters.exact()).equals(was)
+    :down_to(level) => now.equals(level.exact())
+    :everything => now.is_zero()
+  }
+}
+
+// True if the same share is left of each nutrient as of the water. Nothing leaves a dry tank.
+spec fn is_in_proportion(before: Tank, after: Tank) -> Bool {
+  (was, now) = (before.liters.exact(), after.liters.exact())
+  if was.is_zero() { return after.nutrients == before.nutrients }
+  every element: Element {
+    after.weight(element).times(was).equals(before.weight(element).times(now))
+  }
+}
+
+spec fn Event.can_happen(self, tank: Tank) -> Bool {
+  match self {
+    :water(_) | :water_to(_) => true
+    :evaporate(loss) | :drain(loss) => loss.fits(tank)
+    :dose(serving) => not serving.product.lacks_density_for(serving.amount)
+  }
+}
+
+spec fn Loss.fits(self, tank: Tank) -> Bool {
+  match self {
+    :of(liters) | :down_to(liters) => liters.exact().at_most(tank.liters.exact())
+    :everything => true
+  }
+}
+
+pub fn Event.apply(self, edit tank: Tank) {
+  claim succeeds == @can_happen(old tank)
+  claim if succeeds { @leads(old tank, tank) } else { tank == old tank }
+
+  match self {
+    :water(liters) => tank.add_water(liters)
+    :water_to(level) => tank.top_up_to(level)
+    :evaporate(loss) => tank.evaporate(loss.liters_from(tank))
+    :drain(loss) => tank.drain(loss.liters_from(tank))
+    :dose(serving) => serving.pour_into(edit tank)
+  }
+}
+
+fn Loss.liters_from(self, tank: Tank) -> Ratio {
+  spec was = tank.liters.exact()
+  claim if succeeds { result.exact().at_most(was) == @fits(tank) } else { not @fits(tank) }
+  claim if succeeds {
+    every now: Exact {
+      if now.plus(result.exact()).equals(was) { @lowers(was, now) }
+    }
+  }
+
+  match self {
+    :of(liters) => liters
+    :down_to(level) => {
+      lost = tank.level_less(level)
+      proof difference_is_unique(tank.liters.exact(), lost.exact(), level.exact())
+      lost
+    }
+    :everything => tank.liters
+  }
+}
+
+pub fn Event.read(edit phrase: Phrase, shelf: Shelf) -> Event {
+  if phrase.accept("water") {
+    if phrase.accept("to") { :water_to(phrase.volume()) } else { :water(phrase.volume()) }
+  } else if phrase.accept("evaporate") {
+    :evaporate(Loss.read(edit phrase))
+  } else if phrase.accept("drain") {
+    :drain(Loss.read(edit phrase))
+  } else if phrase.accept("dose") {
+    :dose(shelf.serving(edit phrase))
+  } else {
+    fail phrase.expected("water, evaporate, drain, dose, or an undated entry such as bottle")
+  }
+}
+
+// Reads "10 L", "to 30 L" or "all".
+fn Loss.read(edit phrase: Phrase) -> Loss {
+  if phrase.accept("all") { return :everything }
+  if phrase.accept("to") { :down_to(phrase.volume()) } else { :of(phrase.volume()) }
+}
