@@ -3,12 +3,13 @@ import ./exact { Exact, sum_grows }
 import ./nutrients { Element, Nutrients }
 import ./outline { Entry }
 import ./phrase { Phrase }
+import ./product { Product }
 import ./ratio { Ratio }
 import ./refusal { Refusal }
 import ./shelf { Shelf }
 import ./syringe { Syringe }
 import ./tank { Tank }
-import ./units
+import ./units { Amount }
 
 // One product of the mix. Its rate is for each liter of plain water.
 pub data Part { name: Text, marks_per_liter: Ratio, per_mark: Nutrients }
@@ -16,9 +17,19 @@ pub data Part { name: Text, marks_per_liter: Ratio, per_mark: Nutrients }
 pub data Mix { syringe: Syringe, parts: List<Part> }
 
 pub fn Mix.read(entry: Entry, shelf: Shelf, syringe: Syringe) -> Mix {
+  claim if succeeds {
+    result.syringe == syringe and result.parts.size == entry.details.size
+  }
+
+  claim if succeeds {
+    result.parts == Part.of.calls.filter_map(call => call.result)
+  }
+
   entry.heading.parse((edit phrase) => phrase.demand("mix"))
   var parts = List<Part>()
-  for line in entry.details {
+  for at, line in entry.details {
+    invariant parts.size == at, parts == Part.of.calls.filter_map(call => call.result)
+
     part = line.parse((edit phrase) => Part.read(edit phrase, shelf, syringe))
     if parts.any(other => other.name == part.name) {
       fail line.mistake("{part.name} is in the mix already")
@@ -41,6 +52,26 @@ fn Part.read(edit phrase: Phrase, shelf: Shelf, syringe: Syringe) -> Part {
   }
 
   if rate.size.is_zero() { fail Refusal("a rate in the mix can't be 0") }
+  Part.of(product, rate, syringe)
+}
+
+fn Part.of(product: Product, rate: Amount, syringe: Syringe) -> Part {
+  spec mark = units.liters(syringe.liters_per_mark)
+
+  // A ceiling is judged by what a mark holds, so that has to be what the label says.
+  claim if succeeds {
+    result.name == product.name and every element: Element {
+      result.per_mark.of(element).exact().equals(product.content(mark, element))
+    }
+  }
+
+  claim if succeeds {
+    result.marks_per_liter.exact().times(mark.size.exact()).equals(product.size_of(rate, :volume))
+  }
+
+  claim fails
+    == (product.lacks_density_for(mark) or (rate.measure is :weight and product.density is none))
+
   Part {
     name: product.name,
     marks_per_liter: product.convert(rate, :volume).over(syringe.liters_per_mark),
