@@ -20,7 +20,7 @@ pub fn Line.parse<T>(self, reader: fn(edit Phrase) -> T fails Refusal) -> T {
 
 pub fn entries(notebook: Str) -> List<Entry> {
   var found = List<Entry>()
-  for index, written in notebook.trim_prefix("\u{feff}").lines() {
+  for index, written in with_line_feeds(notebook.trim_prefix("\u{feff}")).lines() {
     line = Line { number: index + 1, text: without_comment(written) }
     if line.text.is_empty() { continue }
     if not written[0].is_space() {
@@ -33,6 +33,16 @@ pub fn entries(notebook: Str) -> List<Entry> {
   }
 
   found
+}
+
+// An editor may show any of these as a line break. A comment that ran on past one would hide the
+// lines that she sees below it.
+fn with_line_feeds(take text: Text) -> Text {
+  for line_break in ["\r\n", "\r", "\u{b}", "\u{c}", "\u{85}", "\u{2028}", "\u{2029}"] {
+    text = text.replace(line_break, "\n")
+  }
+
+  text
 }
 
 // A comment starts at a # that begins the line or stands alone, so "Stock #2" is a name.

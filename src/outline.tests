@@ -15,3 +15,9 @@ test "words that are left over are a mistake" {
     (edit phrase) => phrase.volume()
   ) fails Mistake { line: 7, reason: "expected the end of the line, but found \"or so\"" }
 }
+
+test "a comment ends at any kind of line break" {
+  end = each("\n", "\r\n", "\r", "\u{b}", "\u{c}", "\u{85}", "\u{2028}", "\u{2029}")
+  expect entries("# log{end}water 9 L # cold{end}drain 5 L{end}").map(entry => entry.heading)
+    == [Line { number: 2, text: "water 9 L" }, Line { number: 3, text: "drain 5 L" }]
+}
