@@ -97,3 +97,11 @@ fn marks_shown(printed: Str, name: Str) -> Ratio {
   row = printed.cut_text("\n{name} ").1 else panic("each part has a row")
   Ratio(row.words().list()[0].to_u64() else panic("marks are a whole number"))
 }
+
+test "the line to log finds its product, even if the name can't be printed as it is" {
+  name = each("Grow\u{200e}", "\u{202a}Grow", "Gr\u{1b}ow", "Grün", "Grow #2", "4-18-38")
+  text = setup.replace("Grow", name) + "water 5 L\n"
+  logged = status(Notebook.read(text), none).cut_text("log:\n").1 else panic("there's a dose")
+  expect logged.chars.all(c => c == '\n' or not c.is_unsafe_to_print())
+  expect Notebook.read(text + logged).tank.nutrients.of(:nitrogen).in_full() == "500"
+}

@@ -1,4 +1,5 @@
 // The grower's products, both bought and homemade.
+import printf
 import unicode
 import ./factors { Factors }
 import ./label { read_label }
@@ -13,8 +14,11 @@ pub type Shelf { by_name: Map<Text, Product> }
 
 pub fn Shelf.new() -> Shelf { Shelf { by_name: Map() } }
 
+// A name has the same key as its printed form, since she copies that into her log.
+fn key_of(name: Str) -> Text { unicode.name_key(printf.replace_control_chars(name)) }
+
 pub fn Shelf.find(self, name: Str) -> read Product {
-  @by_name.get(unicode.name_key(name))
+  @by_name.get(key_of(name))
     else fail Refusal("there's no bottle, powder or concentrate named \"{name}\" above this line")
 }
 
@@ -35,7 +39,7 @@ pub fn Shelf.add_concentrate(edit self, entry: Entry) {
 }
 
 fn Shelf.add(edit self, take product: Product) {
-  key = unicode.name_key(product.name)
+  key = key_of(product.name)
   @by_name[key] = product
 }
 
@@ -44,9 +48,7 @@ fn Shelf.new_name(self, entry: Entry) -> Text {
   entry.heading.parse((edit phrase) => {
     _ = phrase.word("a kind of product")
     name = phrase.name()
-    if @by_name.has(unicode.name_key(name)) {
-      fail Refusal("there's a product named \"{name}\" already")
-    }
+    if @by_name.has(key_of(name)) { fail Refusal("there's a product named \"{name}\" already") }
 
     name
   })
