@@ -31,7 +31,8 @@
   has water.
 - A powder can't be in the mix, even with a density, since a syringe can't measure it.
 - A bottle may list no nutrients, but the mix as a whole has to supply some.
-- A label lists each element once, and its elements come to at most 100% by weight.
+- A label lists each element once. A product's elements come to at most 100% of its weight, and if
+  it has a density, that counts those given by volume or by a recipe.
 - A concentrate's liquids have to fit in the volume that it makes.
 - Nothing is defined twice, so a batch with a new recipe needs a new name.
 - Dates can't go backward, and have no other effect.

@@ -28,6 +28,19 @@ pub fn read_density(edit product: Product, edit phrase: Phrase) {
   if product.density is not none { fail Refusal("{product.name} has a density already") }
   product.density =
     Density.of(weight_per_liter(edit phrase)) else fail Refusal("a density can't be 0")
+  check_weight(product)
+}
+
+// This adds up elements and not oxides, since a true label can have more than 100% of those.
+pub fn check_weight(product: Product) {
+  var share = product.per_milligram.total(Element.all)
+  if product.density is not none {
+    share = product.nutrients_in(units.milligrams(Ratio(1))).total(Element.all)
+  }
+
+  if not share.at_most(Ratio(1)) {
+    fail Refusal("the nutrients in {product.name} come to more than 100% of its weight")
+  }
 }
 
 fn read_nutrient(edit product: Product, edit phrase: Phrase, factors: Factors) -> Element {
@@ -39,11 +52,7 @@ fn read_nutrient(edit product: Product, edit phrase: Phrase, factors: Factors) -
     :volume => product.per_liter.set(substance.element, milligrams)
   }
 
-  // This adds up elements and not oxides, since a true label can have more than 100% of those.
-  if not product.per_milligram.total(Element.all).at_most(Ratio(1)) {
-    fail Refusal("the nutrients in {product.name} come to more than 100% of its weight")
-  }
-
+  check_weight(product)
   substance.element
 }
 

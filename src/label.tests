@@ -66,3 +66,18 @@ test "a wrong factor is refused" {
   wrong = each("P2O5 is 2.29 P", "P2O5 is 0 P", "P is 0.5 P", "P2O5 is 0.4 Q", "k2o is 0.8 K")
   expect factors_of(["K2O is 0.83 K", wrong]) fails Refusal { .. }
 }
+
+test "nutrients by volume count toward 100% once there's a density" {
+  at_limit = ["N 50%", "K 600 g/L", "density 1.2 g/mL"]
+  expect milligrams(labeled(at_limit), "1 g", :potassium) == "500"
+
+  wrong = each(
+    ["N 50%", "K 601 g/L", "density 1.2 g/mL"],
+    ["density 1.2 g/mL", "N 50%", "K 601 g/L"],
+    ["N 1% w/v", "K 4% w/v", "density 1.2 g/L"],
+  )
+  expect labeled(wrong) fails Mistake {
+    line: 4,
+    reason: "the nutrients in Grow come to more than 100% of its weight",
+  }
+}

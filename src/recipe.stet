@@ -1,6 +1,6 @@
 // Makes a homemade concentrate from the lines of its recipe.
 import ./exact { Exact, equality_chains, sum_grows }
-import ./label { read_density }
+import ./label { check_weight, read_density }
 import ./nutrients { Element }
 import ./outline { Entry }
 import ./phrase { Phrase }
@@ -105,5 +105,6 @@ pub fn concentrate(take name: Text, entry: Entry, shelf: Shelf) -> Product {
     )
   }
 
+  check_weight(product) catch refusal { fail entry.heading.mistake(refusal.reason) }
   product
 }

@@ -45,3 +45,11 @@ test "a wrong recipe is refused" {
     each("A\n 1 g Salt", "A\n makes 0 L", "A\n 2 L Grow\n makes 1 L", "SALT\n makes 1 L")
   expect stocked("concentrate {wrong_whole}") fails Mistake { line: 1, .. }
 }
+
+test "a concentrate can't weigh less than its nutrients" {
+  expect stocked(stock + " density 24.8 g/L").nitrogen_in("1 g Part A") == "1000"
+  expect stocked(stock + " density 1.1 g/L") fails Mistake {
+    line: 1,
+    reason: "the nutrients in Part A come to more than 100% of its weight",
+  }
+}
