@@ -41,6 +41,9 @@ test "a density can come after the nutrients" {
 test "an oxide counts as its element" {
   expect milligrams(labeled(["P2O5 18%"]), "1 g", :phosphorus) == "78.552"
   expect milligrams(labeled(["SO3 225%"]), "1 g", :sulfur) == "900"
+
+  by_volume = labeled([each("SO3 5% w/v", "SO3 50 g/L", "SO3 100 ppm at 2 mL/L")])
+  expect milligrams(by_volume, "1 mL", :sulfur) == "20"
 }
 
 test "a wrong line is refused" {

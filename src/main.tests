@@ -118,3 +118,13 @@ test "a damaged notebook gets a report or a refusal" (position: u16, new_byte: u
 
   expect report.status(notebook, none).starts_with("The tank holds ")
 }
+
+test "a line that makes no sense is pointed out, wherever it is" {
+  text = example.utf8_lossy()
+  lines = text.lines()
+  at = each(0..lines.size)
+  indent = if lines[at].starts_with(" ") { " " } else { each("", " ") }
+  changed =
+    "{lines[..at].map(line => "{line}\n").join("")}{indent}splash 5 L\n{lines[at..].join("\n")}"
+  expect Notebook.read(changed) fails mistake and mistake.line == at + 1
+}

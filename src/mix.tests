@@ -53,3 +53,9 @@ test "a wrong syringe is refused" {
   expect Notebook.read("syringe {capacity} marked every {mark}") fails Mistake { line: 1, .. }
   expect Notebook.read("{supplies}syringe 1 mL marked every 1 mL") fails Mistake { line: 9, .. }
 }
+
+test "any nutrient of the mix counts toward the tank's strength" {
+  symbol = each(Element.all).symbol
+  text = "{supplies}bottle One\n {symbol} 5 g/L\nmix\n 10 mL/L One\nwater 40 L\ndose 300 mL One"
+  expect mix_of(text).unfed_liters(Notebook.read(text).tank).in_full() == "10"
+}

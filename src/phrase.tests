@@ -27,6 +27,22 @@ test "each unit has its defined size" {
   expect amount_of("1 lb") == "453592.37 mg"
 }
 
+test "a unit's other names mean the same" {
+  names = each(
+    "L liter liters litre litres",
+    "tsp teaspoon teaspoons",
+    "tbsp tablespoon tablespoons",
+    "cup cups",
+    "qt quart quarts",
+    "gal gallon gallons",
+    "g gram grams",
+    "lb lbs pound pounds",
+  )
+    .words()
+    .list()
+  for name in names { expect amount_of("3 {name}") == amount_of("3 {names[0]}") }
+}
+
 test "a rate is the amount for one liter" {
   expect rate_of(each("1 tsp/gal", "1 teaspoon per gallon", "1/2tsp / 2 qt")) == "1/768 L"
   expect rate_of(each("0.6 g/L", "12 g per 20 L", "60 mg/100mL")) == "600 mg"

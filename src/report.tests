@@ -105,3 +105,25 @@ test "the line to log finds its product, even if the name can't be printed as it
   expect logged.chars.all(c => c == '\n' or not c.is_unsafe_to_print())
   expect Notebook.read(text + logged).tank.nutrients.of(:nitrogen).in_full() == "500"
 }
+
+test "each nutrient has its own row, and is marked OVER even beside a dose" {
+  (fed, over) = each((Element.nitrogen, Element.aluminum), (Element.aluminum, Element.nitrogen))
+  var label = "powder Salt\n", ceilings = "", rows = List<Text>()
+  for at, element in Element.all {
+    // The dose takes 9 L to 10 L, and adds 1,000 ppm of one element.
+    (now, after) = (10 * (at + 1), 9 * (at + 1) + if element == fed { 1000 } else { 0 })
+    (ceiling, mark) = if element == over { (now - 1, " OVER") } else { (2000 + at, "") }
+    label.add(" {element.symbol} {now} ppm at 10 g/L\n")
+    ceilings.add("ceiling {element.symbol} {ceiling} ppm\n")
+    rows.push("{element.symbol} {now}.00 {after}.00 {ceiling}.00{mark}")
+  }
+
+  mix = "syringe 1 L marked every 1 L\nbottle Feed\n {fed.symbol} 10 g/L\nmix\n 1 L per 9 L Feed\n"
+  printed = status(Notebook.read("{label}{ceilings}{mix}water 9 L\ndose 90 g Salt"), Ratio(9))
+  expect printed.lines()[3..3 + rows.size].map(row => row.words().list().join(" ")) == rows
+}
+
+test "an empty notebook has no table" {
+  expect status(Notebook.read(""), none)
+    == "The tank holds 0 L.\n\nNo dose: the notebook has no mix.\n"
+}

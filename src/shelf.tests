@@ -23,6 +23,11 @@ test "a concentrate spreads its ingredients through its finished volume" {
   expect stocked(stock).nitrogen_in("1 mL part a") == "24.8"
 }
 
+test "a blend of liquids can make just their own volume" {
+  shelf = stocked(stock + "concentrate Blend\n 60 mL Grow\n 40 mL Part A\n makes 100 mL")
+  expect shelf.nitrogen_in("100 mL Blend") == "2432"
+}
+
 test "a concentrate can be made from another" {
   shelf = stocked(stock + "concentrate Weak\n makes 1 L\n 100 mL Part A")
   expect shelf.nitrogen_in("1 mL Weak") == "2.48"

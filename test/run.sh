@@ -56,6 +56,9 @@ awk 'BEGIN {
 expect_exit 0 "$PROGRAM" tank
 expect_text out "$(cat expected)"
 
+expect_exit 3 sh -c '"$PROGRAM" tank > /dev/full'
+expect_text err 'the output is incomplete'
+
 echo 'drain 41 L' > wrong
 expect_exit 1 "$PROGRAM" wrong
 expect_text err 'line 1: by the log, the tank holds only 0 L'
