@@ -176,6 +176,7 @@ fn poured(mix: Mix, marks: [Nat], tank: Tank) -> Tank {
 
   var after = tank
   for at, part in mix.parts {
+    // The parts that are done are in the tank.
     invariant is_poured(mix, marks, at, tank, after)
 
     spec before = after

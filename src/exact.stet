@@ -69,7 +69,6 @@ pub proof fn gain_grows(
   claim new_sum.equals(start.plus(gain.plus(true_term)))
 
   sum_grows(sum, term, new_sum, start.plus(gain), true_term)
-  prove start.plus(gain).plus(true_term) == start.plus(gain.plus(true_term))
 }
 
 pub proof fn difference_is_unique(whole: Exact, part: Exact, rest: Exact) {
@@ -78,7 +77,6 @@ pub proof fn difference_is_unique(whole: Exact, part: Exact, rest: Exact) {
   claim every other: Exact {
     if other.plus(part).equals(whole) { other.equals(rest) }
   } by {
-    equality_chains(other.plus(part), whole, part.plus(rest))
     plus_cancels(other, rest, part)
   }
 }

@@ -27,9 +27,7 @@ pub fn Mix.read(entry: Entry, shelf: Shelf, syringe: Syringe) -> Mix {
 
   entry.heading.parse((edit phrase) => phrase.demand("mix"))
   var parts = List<Part>()
-  for at, line in entry.details {
-    invariant parts.size == at, parts == Part.of.calls.filter_map(call => call.result)
-
+  for line in entry.details {
     part = line.parse((edit phrase) => Part.read(edit phrase, shelf, syringe))
     if parts.any(other => other.name == part.name) {
       fail line.mistake("{part.name} is in the mix already")

@@ -46,16 +46,7 @@ pub fn fraction(top: Nat, bottom: Nat) -> Text {
   require not bottom.is_zero()
   claim value(result) == Exact { top: top.value(), bottom: bottom.value() }
 
-  above = top.decimal()
-  below = bottom.decimal()
-  proof {
-    decimal_back(top.value())
-    decimal_back(bottom.value())
-  }
-
-  prove is_digits(above), is_digits(below)
-  proof cuts_at_sign(above, '/', below)
-  "{above}/{below}"
+  "{top.decimal()}/{bottom.decimal()}"
 }
 
 // Writes the number with a point before its last `places` digits.
@@ -70,7 +61,6 @@ pub fn with_point(whole: Nat, places: Size) -> Text {
   )
   prove is_digits(digits), value_of_digits(digits, 10) == whole.value()
   point = digits.size - places
-  proof point_shifts(digits, point)
   if places == 0 { digits } else { "{digits[..point]}.{digits[point..]}" }
 }
 
@@ -86,22 +76,6 @@ pub proof fn half_goes_up(number: Exact, scaled: Exact, digits: Int, places: Int
   if Exact.whole(digits + 1).at_most(raised) {
     order_chains(Exact.whole(digits + 1), raised, scaled)
   }
-}
-
-proof fn cuts_at_sign(before: [u8], sign: u8, after: [u8]) {
-  require not before.has(sign)
-  claim (before + [sign] + after).cut(sign) == (before, some(after))
-}
-
-proof fn point_shifts(digits: [u8], point: Int) {
-  require is_digits(digits), 0 <= point <= digits.size
-  claim value(digits) == shifted(value_of_digits(digits, 10), 0)
-  claim value(digits[..point] + "." + digits[point..])
-    == shifted(value_of_digits(digits, 10), digits.size - point)
-
-  cuts_at_sign(digits[..point], '.', digits[point..])
-  prove not (digits[..point] + "." + digits[point..]).has('/')
-  prove digits[..point] + digits[point..] == digits
 }
 
 proof fn leading_zeros_add_nothing(count: Int, digits: [u8]) {

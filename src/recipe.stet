@@ -66,9 +66,8 @@ pub fn concentrate(take name: Text, entry: Entry, shelf: Shelf) -> Product {
 
   var product = Product(name, :liquid), jug = Jug {}
   var finished: Ratio? = none
-  for at, line in entry.details {
+  for line in entry.details {
     invariant jug.ingredients == servings_read()
-    invariant lines_read() == at
     invariant product.per_milligram.is_empty()
     invariant if finished is some(liters) {
       any Phrase.volume returned written { written == liters }
