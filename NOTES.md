@@ -35,5 +35,8 @@
   it has a density, that counts those given by volume or by a recipe.
 - A concentrate's liquids have to fit in the volume that it makes.
 - Nothing is defined twice, so a batch with a new recipe needs a new name.
+- A character that can't be printed safely is shown in a line to log as `�`, and the name still
+  finds its product that way. So two names can't differ only in which such character they have.
+- Any line break ends a line and its comment, including a lone CR, a form feed and Unicode's.
 - Dates can't go backward, and have no other effect.
 - A bare `oz` and a comma in a number are refused, since each can be read in two ways.

@@ -75,19 +75,19 @@ gal. Weights are in mg, g, kg, wt oz and lb. A rate looks like `2 tsp/gal` or `1
 The nutrients are N, P, K, Ca, Mg, S, Fe, Mn, Zn, B, Cu, Mo, Cl, Ni, Si, Na, Co, Se, I, V and Al.
 
 ## What's proved, and what's only tested
-The arithmetic is in exact fractions. These are proved for any tank, mix and ceilings, once they've
-been read from the notebook:
-- The marks that are chosen never take a nutrient above its ceiling, and add none of one that's
-  already over.
-- Each part gets its usual rate for the same amount of water, rounded down to a whole mark. That's
-  less water than was wanted only when a ceiling has been reached.
-- Evaporation and added water change the level by their amount, and change no nutrient.
-- A drain takes the same share of every nutrient as it takes of the water.
-- Turning a product's weight into a volume, or back, uses its own density, and is refused if it has
-  none. Without one, so is measuring it by volume when its label is by weight, or the reverse.
+The arithmetic is in exact fractions. The proofs hold for any notebook. They start from the labels,
+amounts, ceilings and events that were read from its lines, and reading those is only tested.
 
-These are only tested: reading the notebook, the sizes of units, the strength of a label or a
-concentrate, turning rates into marks, how much water needs feeding, leaving out a dose that's too
-small, and all that's printed, including the "After dose" column. One test compares the printed
-figures with a separate model on generated logs. That cancelling a fraction leaves no remainder is
-checked on every call.
+| About | Proved | Only tested |
+|-|-|-|
+| Ceilings | The marks that are printed take no nutrient above any ceiling that was read, and add none of one that's already over. | Reading a ceiling, and turning one on an oxide into its element. |
+| The dose | Each part gets its usual rate for the same amount of water, rounded down to a whole mark. That's less water than was wanted only when a ceiling has been reached. With a mix and some water, it's printed unless its main part comes to no marks. | How much water needs feeding, and which part is the main one. |
+| Products | A logged dose, an ingredient and a mark of the mix each hold just what the label says of that amount. Weight becomes volume, or the reverse, by the product's own density. With none, measuring it the other way from its label is refused. | The sizes of units, turning a label's words and oxide factors into strengths, the limit of 100%, and keeping and finding a product by its name. |
+| Concentrates | The volume that a recipe makes holds all that its ingredients did, and nothing else. No line of it is passed over. | That its liquids fit in that volume. |
+| The log | The tank starts empty, and is changed only by the events that were read, each once and in order. Water and evaporation change the level as written, and no nutrient. A drain takes the same share of every nutrient as of the water. A dose adds just what it holds. An event that was read is refused just when it takes more than the tank has, lowers it to a higher level, or lacks a density. | Splitting the text into lines and comments, telling what a line says, dates, and naming the line of a mistake. |
+| The report | It's only printed for a notebook that was read with no mistake. The tank behind "After dose" is the present one plus the marks shown. Each part's row has its own marks, and its line to log has exactly those marks in mL. | The table of concentrations that's made from those tanks, `OVER`, the count of full syringes, the layout, the other sentences, exit codes, and that a line to log reads back as the same dose. |
+| Numbers | A decimal or a fraction is read as exactly its value, and one that's written in full loses nothing. | Finding where a number ends in a line. |
+
+One test compares the printed figures with a separate model on generated logs. That cancelling a
+fraction leaves no remainder is checked on every call. The proofs are about runs that finish, so
+that the tool doesn't crash is only tested, partly on damaged notebooks.
