@@ -106,17 +106,26 @@ test "--for chooses the water to feed, and a ceiling still cuts it" with scenari
   })
 }
 
-test "a damaged notebook gets a report or a refusal" (position: u16, new_byte: u8?) {
+fn check_damaged(position: u16, new_byte: u8?) {
   var damaged = copy example
   at = Int(position) % damaged.size
   if new_byte is some(byte) { damaged[at] = byte } else { _ = damaged.remove(at) }
   text = damaged.utf8_lossy()
   notebook = Notebook.read(text) catch mistake {
-    expect 1 <= mistake.line <= text.lines().size
+    line_breaks = text.replace("\r\n", "\n").bytes.count(byte => "\n\r\u{b}\u{c}".has(byte))
+    expect 1 <= mistake.line <= max(line_breaks, text.lines().size)
     return
   }
 
   expect report.status(notebook, none).starts_with("The tank holds ")
+}
+
+test "a damaged notebook gets a report or a refusal" (position: u16, new_byte: u8?) {
+  check_damaged(position, new_byte)
+}
+
+test "a stray line break in the last line makes one more line" {
+  check_damaged(5237, each(u8(11), 12, 13))
 }
 
 test "a line that makes no sense is pointed out, wherever it is" {
