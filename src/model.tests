@@ -47,7 +47,12 @@ type Step =
   | salt(grams: u8)
   | follow_advice(Liters?)
 
-type Model { ceilings: [F64; 2], text: Text, liters: F64 = 0.0, mg: [F64; 2] = [0.0, 0.0] }
+const marks_per_liter = 4000
+
+// The level is a count of syringe marks. A float would lose its digits when the tank nearly dries.
+type Model { ceilings: [F64; 2], text: Text, level: Int = 0, mg: [F64; 2] = [0.0, 0.0] }
+
+fn Model.liters(self) -> F64 { F64(@level) / F64(marks_per_liter) }
 
 fn Model.printed(self, water: Liters?) -> Text {
   report.status(Notebook.read(@text), water.map(liters => Ratio(u64(liters))))
@@ -57,25 +62,26 @@ fn Model.apply(edit self, step: Step) {
   match step {
     :water(liters) => {
       @text.add("water {liters} L\n")
-      @liters += F64(liters)
+      @level += liters * marks_per_liter
     }
     :water_to(liters) => {
       @text.add("water to {liters} L\n")
-      @liters = F64(liters)
+      @level = liters * marks_per_liter
     }
-    :evaporate(liters) => if F64(liters) + slack < @liters {
+    :evaporate(liters) => if liters * marks_per_liter < @level {
       @text.add("evaporate {liters} L\n")
-      @liters -= F64(liters)
+      @level -= liters * marks_per_liter
     }
-    :drain(liters) => if F64(liters) + slack < @liters {
+    :drain(liters) => if liters * marks_per_liter < @level {
       @text.add("drain {liters} L\n")
-      for nutrient in 0..2 { @mg[nutrient] *= 1.0 - F64(liters) / @liters }
-      @liters -= F64(liters)
+      left = @level - liters * marks_per_liter
+      for nutrient in 0..2 { @mg[nutrient] *= F64(left) / F64(@level) }
+      @level = left
     }
     :drain_all => {
       @text.add("drain all\n")
-      if @liters > 0.0 { @mg = [0.0, 0.0] }  // Nutrients only leave with water.
-      @liters = 0.0
+      if @level > 0 { @mg = [0.0, 0.0] }  // Nutrients only leave with water.
+      @level = 0
     }
     :salt(grams) => {
       @text.add("dose {grams} g Salt\n")
@@ -89,9 +95,9 @@ fn Model.apply(edit self, step: Step) {
 fn Model.liters_to_feed(self, water: Liters?) -> F64 {
   usual = [0, 1].map(n => ml_per_liter[0] * mg_per_ml[0][n] + ml_per_liter[1] * mg_per_ml[1][n])
   usual_ppm = (usual[0] + usual[1]) / (1.0 + (ml_per_liter[0] + ml_per_liter[1]) / 1000.0)
-  var liters = water.map(given => F64(given)) else (@liters - (@mg[0] + @mg[1]) / usual_ppm)
+  var liters = water.map(given => F64(given)) else (@liters() - (@mg[0] + @mg[1]) / usual_ppm)
   for n in 0..2 {
-    liters = min(liters, (@ceilings[n] * @liters - @mg[n]) / usual[n])
+    liters = min(liters, (@ceilings[n] * @liters() - @mg[n]) / usual[n])
   }
 
   max(liters, 0.0)
@@ -106,10 +112,10 @@ fn Model.follow_advice(edit self, water: Liters?) {
     expect marks == marks.floor() and due - 1.0 - slack < marks <= due + slack
     if marks == 0.0 { continue }
 
-    @liters += marks * 0.25 / 1000.0
+    @level += marks.to_int() else panic("marks are a whole number")
     for nutrient in 0..2 {
       @mg[nutrient] += marks * 0.25 * mg_per_ml[product][nutrient]
-      expect @mg[nutrient] / @liters <= @ceilings[nutrient]
+      expect @mg[nutrient] / @liters() <= @ceilings[nutrient]
     }
   }
 
@@ -118,9 +124,9 @@ fn Model.follow_advice(edit self, water: Liters?) {
 }
 
 fn Model.compare_concentrations(self, printed: Str, column: Size) {
-  if @liters == 0.0 { return }
+  if @level == 0 { return }
   for nutrient, symbol in ["N", "K"] {
-    expect (figure(printed, symbol, column) - @mg[nutrient] / @liters).abs() <= 0.005 + slack
+    expect (figure(printed, symbol, column) - @mg[nutrient] / @liters()).abs() <= 0.005 + slack
   }
 }
 
@@ -132,7 +138,7 @@ fn figure(printed: Str, title: Str, column: Size = 1) -> F64 {
   if cell == "<0.01" { 0.0 } else { cell.to_float() else panic("the cell holds a number") }
 }
 
-test "concentrations and doses match the model" (nitrogen: u8, potassium: u8, steps: List<Step>) {
+fn compare_with_model(nitrogen: u8, potassium: u8, steps: [Step]) {
   var model = Model {
     ceilings: [F64(nitrogen), F64(potassium)],
     text: "{supplies}ceiling N {nitrogen} ppm\nceiling K {potassium} ppm\n",
@@ -145,4 +151,12 @@ test "concentrations and doses match the model" (nitrogen: u8, potassium: u8, st
   }
 
   model.follow_advice(none)
+}
+
+test "concentrations and doses match the model" (nitrogen: u8, potassium: u8, steps: List<Step>) {
+  compare_with_model(nitrogen, potassium, steps)
+}
+
+test "a tank that has dried down to one mark matches the model" {
+  compare_with_model(1, 1, [:water_to(8), :follow_advice(none), :evaporate(8), :salt(8)])
 }
