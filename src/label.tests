@@ -84,3 +84,7 @@ test "nutrients by volume count toward 100% once there's a density" {
     reason: "the nutrients in Grow come to more than 100% of its weight",
   }
 }
+
+test "a density in g/L for g/mL is refused, even if the label is all by weight" {
+  expect labeled(["N 5%", "density 1.2 g/L"]) fails Mistake { line: 3, .. }
+}
