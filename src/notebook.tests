@@ -64,3 +64,25 @@ test "with no density, a dose has to be measured as its label is written" {
   expect after("{shelf}dose {same_way} Grow") == "{level} L, 4250 mg"
   expect after("{shelf}dose {other_way} Grow") fails Mistake { line: 9, .. }
 }
+
+// This runs from a fluffy powder to well past the heaviest salt.
+type RealGramsPerLiter = Int where 30 <= it <= 10_000
+
+test "a real density is accepted, and one that's 1,000 times off isn't" (grams: RealGramsPerLiter) {
+  product =
+    each("bottle X\n N 1%", "bottle X\n Mo 1 mg/L", "powder X\n N 1%", "concentrate X\n makes 1 L")
+  (right, wrong) = each(
+    ("{grams}/1000 g/mL", "{grams}/1000 g/L"),
+    ("{grams}/200 g per 5 mL", "{grams}/200 mg per 5 mL"),
+    ("{grams} g/L", "{grams} kg/L"),
+    ("{grams} mg/mL", "{grams} g/mL"),
+  )
+  expect after("{product}\n density {right}") == "40 L, 4000 mg"
+  expect after("{product}\n density {wrong}") fails Mistake { line: 7, .. }
+}
+
+test "with no density, a volume still can't hold more than any could" (grams: RealGramsPerLiter) {
+  product = each("bottle X\n N {grams} g per 1", "concentrate X\n {grams * 10} g Salt\n makes 1")
+  expect after("{product} L") == "40 L, 4000 mg"
+  expect after("{product} mL") fails Mistake { .. }
+}
