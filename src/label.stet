@@ -3,7 +3,7 @@ import ./factors { Factors }
 import ./nutrients { Element }
 import ./outline { Line }
 import ./phrase { Phrase }
-import ./product { Density, Product }
+import ./product { Density, Product, fits_in_a_liter }
 import ./ratio { Ratio }
 import ./refusal { Refusal }
 import ./units { Measure }
@@ -26,8 +26,8 @@ pub fn read_label(edit product: Product, lines: [Line], factors: Factors) {
 
 pub fn read_density(edit product: Product, edit phrase: Phrase) {
   if product.density is not none { fail Refusal("{product.name} has a density already") }
-  product.density =
-    Density.of(weight_per_liter(edit phrase)) else fail Refusal("a density can't be 0")
+  product.density = Density.of(weight_per_liter(edit phrase))
+    else fail Refusal("a density has to be above 0.023 g/mL and at most 23, so check its units")
   check_weight(product)
 }
 
@@ -40,6 +40,10 @@ pub fn check_weight(product: Product) {
 
   if not share.at_most(Ratio(1)) {
     fail Refusal("the nutrients in {product.name} come to more than 100% of its weight")
+  }
+
+  if not fits_in_a_liter(product.per_liter.total(Element.all)) {
+    fail Refusal("the nutrients in {product.name} come to more than 23 g/mL, so check its units")
   }
 }
 

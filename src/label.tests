@@ -77,7 +77,7 @@ test "nutrients by volume count toward 100% once there's a density" {
   wrong = each(
     ["N 50%", "K 601 g/L", "density 1.2 g/mL"],
     ["density 1.2 g/mL", "N 50%", "K 601 g/L"],
-    ["N 1% w/v", "K 4% w/v", "density 1.2 g/L"],
+    ["N 1% w/v", "K 4% w/v", "density 49 g/L"],
   )
   expect labeled(wrong) fails Mistake {
     line: 4,
@@ -87,4 +87,13 @@ test "nutrients by volume count toward 100% once there's a density" {
 
 test "a density in g/L for g/mL is refused, even if the label is all by weight" {
   expect labeled(["N 5%", "density 1.2 g/L"]) fails Mistake { line: 3, .. }
+  expect labeled(["N 1% w/v", "K 4% w/v", "density 1.2 g/L"]) fails Mistake {
+    line: 4,
+    reason: "a density has to be above 0.023 g/mL and at most 23, so check its units",
+  }
+}
+
+test "the limits of a density" {
+  expect labeled([each("density 23.01 g/L", "density 23 g/mL")]).density is not none
+  expect labeled([each("density 23 g/L", "density 23.01 g/mL")]) fails Mistake { line: 2, .. }
 }

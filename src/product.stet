@@ -7,8 +7,12 @@ import ./units { Amount, Measure }
 
 pub type Form = liquid | powder
 
-// In milligrams for each liter.
-pub type Density = Ratio where not it.is_zero()
+// True if a liter of something could weigh this many milligrams. Osmium, the densest, is 22.6 g/mL.
+pub fn fits_in_a_liter(milligrams: Ratio) -> Bool { milligrams.at_most(Ratio(23_000_000)) }
+
+// In milligrams for each liter. The range spans less than a factor of 1,000, so that g/L written
+// for g/mL always falls outside it.
+pub type Density = Ratio where not it.at_most(Ratio(23_000)) and fits_in_a_liter(it)
 
 // A label can give some nutrients by weight and others by volume. Each stays as it was given, so
 // that a density is only needed by someone who measures the product the other way.
