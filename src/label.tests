@@ -97,3 +97,7 @@ test "the limits of a density" {
   expect labeled([each("density 23.01 g/L", "density 23 g/mL")]).density is not none
   expect labeled([each("density 23 g/L", "density 23.01 g/mL")]) fails Mistake { line: 2, .. }
 }
+
+test "an oxide's factor can't name another element" {
+  expect factors_of(["K2O is 0.83 P"]) fails Refusal { reason: "K2O is an oxide of K, not of P" }
+}
