@@ -1,3 +1,4 @@
+import ./nutrients { Element }
 import ./outline { Mistake }
 
 // These four lines leave 40 L with 100 ppm of nitrogen.
@@ -85,4 +86,19 @@ test "with no density, a volume still can't hold more than any could" (grams: Re
   product = each("bottle X\n N {grams} g per 1", "concentrate X\n {grams * 10} g Salt\n makes 1")
   expect after("{product} L") == "40 L, 4000 mg"
   expect after("{product} mL") fails Mistake { .. }
+}
+
+test "an oxide only ever counts as its own element" (own: Element, other: Element) {
+  formula = own.symbol + each("O", "O2", "O3", "2O", "2O5", "205", "₂O₅")
+  written = each(formula, formula.lower_ascii(), formula.upper_ascii())
+  rest = "powder X\n {written} 10%\ndose 1 g X"
+  tank = Notebook.read("oxide {written} is 0.5 {own.symbol}\n{rest}").tank
+  expect tank.nutrients.of(own).in_full() == "50"
+  if other == own { return }
+  expect Notebook.read("oxide {written} is 0.5 {other.symbol}") fails Mistake { line: 1, .. }
+}
+
+test "a factor for anything but a plain oxide is taken as it's written" {
+  (name, symbol) = each(("potash", "K"), ("K2SO4", "S"), ("NaNO3", "N"), ("B12", "Co"))
+  expect after("oxide {name} is 0.1 {symbol}") == "40 L, 4000 mg"
 }
