@@ -23,6 +23,8 @@
   whichever part is poured first. A second run may then find room for a few more marks.
 - A nutrient that's over its ceiling stops the dose only if the mix supplies it.
 - A ceiling on an oxide is converted to its element, and shown as that.
+- A factor for a plain oxide, such as K2O, has to name that oxide's own element. Any other name,
+  such as potash or K2SO4, may have a factor for any one element.
 - A logged dose is always counted, even if it breaks a ceiling.
 - No dose is suggested until the part that supplies the most nutrients comes to a whole mark. Any
   other part that comes to less is shown as 0 marks.

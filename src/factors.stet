@@ -29,7 +29,21 @@ pub fn Factors.define(edit self, edit phrase: Phrase) {
     fail Refusal("{symbol} isn't one of the elements that are tracked: {symbols}")
   }
 
+  if element_of_oxide(formula) is some(own) and own != element {
+    fail Refusal("{formula} is an oxide of {own.symbol}, not of {element.symbol}")
+  }
+
   @by_formula[formula.lower_ascii()] = Substance { element, share }
+}
+
+// Returns none unless the formula has just one element and oxygen. Labels often print the O as a
+// zero, as in K20.
+fn element_of_oxide(formula: Str) -> Element? {
+  lowered = formula.lower_ascii()
+  Element.all.first_where(element => {
+    rest = lowered.strip_prefix(element.symbol.lower_ascii()) else return false
+    (rest.has('o') or rest.has('0')) and rest.chars.all(c => c is 'o' | '0'..='9' | '₀'..='₉')
+  })
 }
 
 // Reads an element's symbol, or a formula that has a factor.
