@@ -127,3 +127,9 @@ test "an empty notebook has no table" {
   expect status(Notebook.read(""), none)
     == "The tank holds 0 L.\n\nNo dose: the notebook has no mix.\n"
 }
+
+test "a ceiling that takes no mark off the dose isn't said to cut it" {
+  // Iron is due 1.04 marks, and this ceiling has room for 1.014.
+  expect status_after("ceiling Fe 1.95 ppm\nwater 10.4 L")
+    .contains("Next dose: the usual mix for 10.4 L of water.\n\nGrow  20 marks")
+}
