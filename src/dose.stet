@@ -67,7 +67,8 @@ pub spec fn Dose.is_safe(self, mix: Mix, tank: Tank, ceilings: [Ceiling]) -> Boo
   }
 }
 
-// True if the dose is the usual mix, for less water than was wanted only if a ceiling is reached.
+// True if the dose is the usual mix, for less water than was wanted only if a ceiling is reached
+// and that changes the marks.
 pub spec fn Dose.is_enough(self, mix: Mix, tank: Tank, ceilings: [Ceiling], wanted: Ratio) -> Bool {
   liters = @portion.liters.exact()
   is_usual_mix(mix, @marks, liters)
@@ -75,6 +76,7 @@ pub spec fn Dose.is_enough(self, mix: Mix, tank: Tank, ceilings: [Ceiling], want
     and if @portion.limit is some(limit) {
       ceilings.has(limit)
         and uses_all_room(limit, tank, mix.usual(limit.element, mix.parts.size), liters)
+        and not is_usual_mix(mix, @marks, wanted.exact())
     } else {
       @portion.liters == wanted
     }
