@@ -108,7 +108,23 @@ pub fn suggest(mix: Mix, tank: Tank, ceilings: [Ceiling], wanted: Ratio) -> Dose
     )
   }
 
+  // A ceiling that falls within the last mark of each part has cut nothing.
+  if is_full_dose(mix, marks, wanted) {
+    return Dose { portion: Portion { liters: wanted, limit: none }, marks, tank_after }
+  }
+
   Dose { portion, marks, tank_after }
+}
+
+fn is_full_dose(mix: Mix, marks: [Nat], liters: Ratio) -> Bool {
+  require marks.size == mix.parts.size
+  claim result == is_usual_mix(mix, marks, liters.exact())
+
+  for at, part in mix.parts {
+    if marks[at].compare(part.marks_per_liter.times(liters).floor()) != 0 { return false }
+  }
+
+  true
 }
 
 fn largest_portion(mix: Mix, tank: Tank, ceilings: [Ceiling], wanted: Ratio) -> Portion {
