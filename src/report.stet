@@ -108,18 +108,34 @@ fn summary(next: Dose, wanted: Ratio) -> Text {
 }
 
 spec fn shows_marks(row: [Text], name: Str, marks: Nat) -> Bool {
-  noun = if marks.value() == 1 { " mark" } else { " marks" }
-  row.size >= 2 and row[0] == name and row[1] == decimal(marks.value()) + noun
+  row.size >= 2 and row[0] == name and row[1] == with_noun(marks.value(), "mark")
+}
+
+// From one full syringe up, she draws by these words and not by the total.
+spec fn shows_syringes(row: [Text], marks: Nat, syringe: Syringe) -> Bool {
+  marks.value() < syringe.marks_when_full.value()
+    or (row.size >= 3 and row[2] == "(" + in_syringes(marks, syringe) + ")")
+}
+
+spec fn in_syringes(marks: Nat, syringe: Syringe) -> [u8] {
+  full = with_noun(marks.value() / syringe.marks_when_full.value(), "full syringe")
+  rest = marks.value() % syringe.marks_when_full.value()
+  if rest == 0 { full } else { full + " and " + with_noun(rest, "mark") }
+}
+
+spec fn with_noun(count: Int, noun: [u8]) -> [u8] {
+  decimal(count) + " " + noun + if count == 1 { "" } else { "s" }
 }
 
 fn measures(mix: Mix, next: Dose) -> Text {
   require next.marks.size == mix.parts.size
 
-  // Each part has a row, which begins with its name and its own marks.
+  // Each part has a row, with its name, its own marks and the same marks in full syringes.
   claim any unicode.format_table(rows, _) returned laid_out {
-    result == laid_out
-      and rows.size == mix.parts.size
-      and every at, row in rows { shows_marks(row, mix.parts[at].name, next.marks[at]) }
+    result == laid_out and rows.size == mix.parts.size and every at, row in rows {
+      shows_marks(row, mix.parts[at].name, next.marks[at])
+        and shows_syringes(row, next.marks[at], mix.syringe)
+    }
   }
 
   var rows = List<List<Text>>()
@@ -127,6 +143,7 @@ fn measures(mix: Mix, next: Dose) -> Text {
     invariant rows.size == at
     invariant every done in 0..at {
       shows_marks(rows[done], mix.parts[done].name, next.marks[done])
+        and shows_syringes(rows[done], next.marks[done], mix.syringe)
     }
 
     marks = next.marks[at]
@@ -140,6 +157,10 @@ fn measures(mix: Mix, next: Dose) -> Text {
 }
 
 fn how_to_draw(marks: Nat, syringe: Syringe) -> Text? {
+  claim if marks.value() >= syringe.marks_when_full.value() {
+    result is some(words) and words == in_syringes(marks, syringe)
+  }
+
   if marks.is_zero() { return "too little for this syringe" }
   fills = marks.div_rem(syringe.marks_when_full) else panic("a syringe has at least one mark")
   if fills.quotient.is_zero() { return none }

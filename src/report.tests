@@ -133,3 +133,15 @@ test "a ceiling that takes no mark off the dose isn't said to cut it" {
   expect status_after("ceiling Fe 1.95 ppm\nwater 10.4 L")
     .contains("Next dose: the usual mix for 10.4 L of water.\n\nGrow  20 marks")
 }
+
+test "a dose is counted out in her own syringe" {
+  (capacity, words) = each(
+    (22, ""),
+    (21, "  (1 full syringe)"),
+    (20, "  (1 full syringe and 1 mark)"),
+    (8, "  (2 full syringes and 5 marks)"),
+    (1, "  (21 full syringes)"),
+  )
+  text = "syringe {capacity} mL marked every 1 mL\nbottle A\n N 1 g/L\nmix\n 1 mL/L A\nwater 21 L"
+  expect status(Notebook.read(text), none).contains("\nA  21 marks{words}\n")
+}

@@ -1,4 +1,5 @@
 import big { Nat }
+import ./exact { Exact }
 import ./phrase { Phrase }
 import ./ratio { Ratio }
 import ./refusal { Refusal }
@@ -8,6 +9,13 @@ pub data Syringe { liters_per_mark: Ratio, marks_when_full: Nat }
 
 // Reads a syringe, such as "10 mL marked every 0.2 mL".
 pub fn Syringe.read(edit phrase: Phrase) -> Syringe {
+  // The marks of a full syringe come to just the capacity that she wrote.
+  claim if succeeds {
+    Phrase.volume.calls.filter_map(call => call.result) is [capacity, mark]
+      and result.liters_per_mark == mark
+      and Exact.whole(result.marks_when_full.value()).times(mark.exact()).equals(capacity.exact())
+  }
+
   capacity = phrase.volume()
   phrase.demand("marked")
   phrase.demand("every")
