@@ -69,26 +69,73 @@ fn with_dose(notebook: Notebook, mix: Mix, next: Dose, wanted: Ratio) -> Text {
 }
 
 fn concentrations(notebook: Notebook, after_dose: Tank?) -> Text {
-  var tanks: List<Tank> = [notebook.tank], titles: List<Text> = ["Nutrient", "Now"]
-  if after_dose is some(tank) {
-    tanks.push(tank)
-    titles.push("After dose")
-  }
+  spec listed = Element.all.filter_map(element => nutrient_row(element, notebook, after_dose))
 
-  var rows: List<List<Text>> = [titles + ["Ceiling", "(ppm)"]]
-  for element in Element.all {
-    ceiling = notebook.ceilings.first_where(each => each.element == element)
-    if ceiling is none and not tanks.any(tank => tank.nutrients.has(element)) { continue }
-    var row: List<Text> = [element.symbol]
-    for tank in tanks { row.push(ppm_text(tank.ppm(element))) }
-    row.push(ppm_text(ceiling?.ppm))
-    if ceiling is some(limit) and limit.room_in(notebook.tank) is none { row.push("OVER") }
-    rows.push(row)
+  // Each nutrient that has a row is in the table, and nothing else is.
+  claim listed.is_empty() or any unicode.format_table(rows, _) returned laid_out {
+    result.ends_with(laid_out) and rows.size > 0 and rows[1..] == listed
   }
 
   heading = "The tank holds {liters_text(notebook.tank.liters)}.\n"
-  if rows.size == 1 { return heading }
+  body = Element.all.filter_map(element => nutrient_row(element, notebook, after_dose))
+  if body.is_empty() { return heading }
+
+  var titles: List<Text> = ["Nutrient", "Now"]
+  if after_dose is not none { titles.push("After dose") }
+  var rows: List<List<Text>> = [titles + ["Ceiling", "(ppm)"]]
+  rows.append(body)
   "{heading}\n{unicode.format_table(rows, [:left, :right, :right, :right, :right])}"
+}
+
+// True if the cell has the number to two places, or marks it as a trace.
+spec fn shows_number(cell: [u8], number: Exact) -> Bool {
+  if cell == "<0.01" {
+    return not number.is_zero() and not numeral.shifted(1, 2).at_most(number)
+  }
+
+  numeral.value(cell) is some(written) and numeral.rounds_to(number, written, 2)
+}
+
+spec fn shows_ppm(cell: [u8], ppm: Ratio?) -> Bool {
+  if ppm is some(known) { shows_number(cell, known.exact()) } else { cell == "-" }
+}
+
+fn nutrient_row(element: Element, notebook: Notebook, after_dose: Tank?) -> List<Text>? {
+  spec now = notebook.tank
+  spec own = notebook.ceilings.first_where(each => each.element == element)
+  spec ceiling_column = if after_dose is none { 2 } else { 3 }
+
+  // A nutrient is only left out if it has no ceiling, and there's none of it before or after.
+  claim (result is none)
+    == (own is none
+      and now.weight(element).is_zero()
+      and (after_dose else now).weight(element).is_zero())
+
+  claim if result is some(row) {
+    row.size > ceiling_column
+      and row[0] == element.symbol
+      and shows_ppm(row[1], now.ppm(element))
+      and shows_ppm(row[ceiling_column], own?.ppm)
+      and if after_dose is some(tank) { shows_ppm(row[2], tank.ppm(element)) }
+  }
+
+  claim if result is some(row) {
+    if own is some(limit) and not now.weight(element).at_most(limit.capacity(now)) {
+      row.size == ceiling_column + 2 and row[ceiling_column + 1] == "OVER"
+    } else {
+      row.size == ceiling_column + 1
+    }
+  }
+
+  ceiling = notebook.ceilings.first_where(each => each.element == element)
+  is_dosed = after_dose is some(tank) and tank.nutrients.has(element)
+  if ceiling is none and not notebook.tank.nutrients.has(element) and not is_dosed { return none }
+
+  var row: List<Text> = [element.symbol, ppm_text(notebook.tank.ppm(element))]
+  if after_dose is some(tank) { row.push(ppm_text(tank.ppm(element))) }
+  row.push(ppm_text(ceiling?.ppm))
+  if ceiling is some(limit) and limit.room_in(notebook.tank) is none { row.push("OVER") }
+  row
 }
 
 fn why_none(next: Dose, main_part: Str) -> Text {
@@ -207,6 +254,8 @@ fn liters_text(liters: Ratio) -> Text { "{rounded(liters).without_trailing_zeros
 
 // A trace is never shown as nothing.
 fn rounded(number: Ratio) -> Text {
+  claim shows_number(result, number.exact())
+
   text = number.to_fixed(2)
   if text == "0.00" and not number.is_zero() { "<0.01" } else { text }
 }

@@ -145,3 +145,19 @@ test "a dose is counted out in her own syringe" {
   text = "syringe {capacity} mL marked every 1 mL\nbottle A\n N 1 g/L\nmix\n 1 mL/L A\nwater 21 L"
   expect status(Notebook.read(text), none).contains("\nA  21 marks{words}\n")
 }
+
+test "a nutrient that only the dose brings has a row" {
+  expect status_after("water 10 L").contains("\nFe        0.00        1.99        -\n")
+}
+
+test "with no dose, there's no column for one" {
+  expect status_after("water 0.4 L") == """
+    The tank holds 0.4 L.
+
+    Nutrient   Now  Ceiling  (ppm)
+    N         0.00   150.00
+
+    No dose: Grow comes to less than one mark.
+
+    """
+}
