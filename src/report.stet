@@ -25,18 +25,21 @@ pub fn status(notebook: Notebook, water: Ratio?) -> Text {
         and result == with_dose(notebook, mix, next, wanted)
     }
   } else {
-    with_dose never called
+    with_dose never called and any reason: Text { result == without_dose(notebook, reason) }
   }
 
   tank = notebook.tank
-  mix = notebook.mix
-    else return concentrations(notebook, none) + "\nNo dose: the notebook has no mix.\n"
-  if tank.liters.is_zero() {
-    return concentrations(notebook, none) + "\nNo dose: add water first.\n"
-  }
+  mix = notebook.mix else return without_dose(notebook, "the notebook has no mix")
+  if tank.liters.is_zero() { return without_dose(notebook, "add water first") }
 
   wanted = water else mix.unfed_liters(tank)
   with_dose(notebook, mix, dose.suggest(mix, tank, notebook.ceilings, wanted), wanted)
+}
+
+fn without_dose(notebook: Notebook, reason: Str) -> Text {
+  claim result == concentrations(notebook, none) + "\nNo dose: " + reason + ".\n"
+
+  "{concentrations(notebook, none)}\nNo dose: {reason}.\n"
 }
 
 fn with_dose(notebook: Notebook, mix: Mix, next: Dose, wanted: Ratio) -> Text {
@@ -52,12 +55,14 @@ fn with_dose(notebook: Notebook, mix: Mix, next: Dose, wanted: Ratio) -> Text {
         + measures(mix, next)
         + "\n"
         + log_lines(mix, next)
+  } else {
+    any reason: Text { result == without_dose(notebook, reason) }
   }
 
   // The minor parts alone would barely feed the tank, so they'd be suggested again on every run.
   main = mix.main_part()
   if next.marks[main].is_zero() {
-    return concentrations(notebook, none) + "\nNo dose: {why_none(next, mix.parts[main].name)}.\n"
+    return without_dose(notebook, why_none(next, mix.parts[main].name))
   }
 
   [
