@@ -61,6 +61,9 @@ pub fn concentrate(take name: Text, entry: Entry, shelf: Shelf) -> Product {
     any Phrase.volume returned liters { is_made_of(result, liters.exact(), servings_read()) }
   }
 
+  // It has no density unless its own recipe gives one.
+  claim if succeeds and read_density never called { result.density is none }
+
   // No line is passed over.
   claim if succeeds { lines_read() == entry.details.size }
 

@@ -2,7 +2,7 @@
 import printf
 import unicode
 import ./factors { Factors }
-import ./label { read_label }
+import ./label { read_density, read_label }
 import ./outline { Entry }
 import ./phrase { Phrase }
 import ./product { Form, Product }
@@ -29,6 +29,11 @@ pub fn Shelf.serving(self, edit phrase: Phrase) -> Serving {
 }
 
 pub fn Shelf.add_labeled(edit self, entry: Entry, form: Form, factors: Factors) {
+  // A product has no density unless its own label gives one.
+  claim before Shelf.add(_, added) {
+    if read_density never called { added.density is none }
+  }
+
   var product = Product(@new_name(entry), form)
   read_label(edit product, entry.details, factors)
   @add(product)
