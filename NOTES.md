@@ -4,7 +4,20 @@
 - **How large is "the next dose of her usual mix"?** The spec doesn't say. Here it keeps the mix's
   proportions, and brings the total of the mix's nutrients back to that of a fresh batch. So water
   that replaces a drain is fed, and water that replaces evaporation isn't. A grower who feeds every
-  top-up asks for that with `--for`.
+  top-up asks for that with `--for`. One nutrient can stand in for another: with the sample's mix,
+  110 g of Epsom salt in 40 L of fresh water gets no dose, though it has no N. The alternative is to
+  dose for the nutrient that's shortest, and leave the others to their ceilings.
+- **Should a dose's own volume count toward the room under a ceiling?** Here it doesn't, so the
+  ceiling holds whichever part is poured first, and a second run may find room for more marks. A
+  weak stock is cut short: at 100 mL/L, a ceiling of 95 ppm stops at 86.76 a dose that would reach
+  90.91. The alternative is to judge only the tank after the whole dose.
+- **Should a liquid with no density be refused when it's dosed by weight?** Here its nutrients count
+  and its volume doesn't, so a later drain takes too large a share, which errs low against a ceiling.
+  After 1 kg in 10 L, a drain of 9 L and a refill, it shows 100 ppm where 1.2 g/mL would give 169.
+- **Should `water to` be refused below the log's level?** Here the difference is taken to have
+  evaporated, so a top-up after a dose needs no other line. But `4 L` typed for `40 L` is believed.
+- **Are two decimal places enough?** A ceiling of 0.045 ppm is kept exactly, but shown as 0.05. The
+  alternative is more places for trace nutrients.
 - **Whose teaspoons and gallons?** US ones: 768 teaspoons make a gallon of 3.785411784 L.
 
 ## Rules that must always hold
@@ -19,8 +32,7 @@
 ## Other rules
 - A liquid dose raises the level by its volume. A powder doesn't, and nor does a weighed liquid
   with no density.
-- The room under a ceiling is measured before the dose's own volume goes in, so the ceiling holds
-  whichever part is poured first. A second run may then find room for a few more marks.
+- A ceiling is only said to cut a dose if it takes at least one mark off it.
 - A nutrient that's over its ceiling stops the dose only if the mix supplies it.
 - A ceiling on an oxide is converted to its element, and shown as that.
 - A factor for a plain oxide, such as K2O, has to name that oxide's own element. Any other name,
@@ -30,9 +42,9 @@
   other part that comes to less is shown as 0 marks.
 - `water to` may name a level below the log's. The difference is taken to have evaporated.
 - A tank that dries out keeps its nutrients, even through `drain all`, and gets no dose until it
-  has water.
+  has water. Meanwhile any of them that has a ceiling is marked `OVER`.
 - A powder can't be in the mix, even with a density, since a syringe can't measure it.
-- A bottle may list no nutrients, but the mix as a whole has to supply some.
+- A product may list no nutrients, but the mix as a whole has to supply some.
 - A label lists each element once. A product's elements come to at most 100% of its weight, and if
   it has a density, that counts those given by volume or by a recipe.
 - A density is above 0.023 g/mL and at most 23, which no real product is outside. No product has

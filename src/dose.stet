@@ -52,7 +52,7 @@ pub spec fn is_usual_mix(mix: Mix, marks: [Nat], liters: Exact) -> Bool {
   }
 }
 
-// True if feeding `liters` of water leaves no room under the ceiling, so any more would break it.
+// True if feeding `liters` of water leaves no room under the ceiling at the tank's present level.
 pub spec fn uses_all_room(ceiling: Ceiling, tank: Tank, per_liter: Exact, liters: Exact) -> Bool {
   not per_liter.is_zero()
     and ceiling.capacity(tank).at_most(tank.weight(ceiling.element).plus(per_liter.times(liters)))

@@ -113,8 +113,8 @@ pub fn Product.nutrients_in(self, amount: Amount) -> Nutrients {
 }
 
 // Returns the liters that the amount is known to add to water. A powder dissolves, and the volume
-// of a weighed liquid with no density is unknown. Leaving those out can only overstate a
-// concentration, which is the safe side of a ceiling.
+// of a weighed liquid with no density is unknown. Leaving those out overstates a concentration at
+// first, but a later drain of a set volume then takes too large a share of the nutrients.
 pub fn Product.known_volume(self, amount: Amount) -> Ratio {
   claim succeeds and result.exact() == @rise(amount)
   claim if succeeds and amount.measure is :weight and @density is none { result.exact().is_zero() }
