@@ -50,6 +50,11 @@ pub proof fn plus_keeps_order(a: Exact, b: Exact, c: Exact, d: Exact) {
   claim a.plus(c).at_most(b.plus(d))
 }
 
+pub proof fn zero_adds_nothing(a: Exact, b: Exact, zero: Exact) {
+  require a.equals(b), zero.is_zero()
+  claim a.equals(b.plus(zero))
+}
+
 // A total that's right stays right when a term is added, in whatever form each is written.
 pub proof fn sum_grows(sum: Exact, term: Exact, new_sum: Exact, true_sum: Exact, true_term: Exact) {
   require sum.equals(true_sum), term.equals(true_term), new_sum.equals(sum.plus(term))

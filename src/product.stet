@@ -1,5 +1,5 @@
 // What a bottle, a powder or a homemade concentrate holds.
-import ./exact { Exact, sum_grows }
+import ./exact { Exact, sum_grows, zero_adds_nothing }
 import ./nutrients { Element, Nutrients }
 import ./ratio { Ratio }
 import ./refusal { Refusal }
@@ -95,7 +95,19 @@ pub fn Product.nutrients_in(self, amount: Amount) -> Nutrients {
 
   var by_weight = Nutrients.empty()
   if not @per_milligram.is_empty() { by_weight = @per_milligram.times(@convert(amount, :weight)) }
-  if @per_liter.is_empty() { return by_weight }
+  if @per_liter.is_empty() {
+    prove every element: Element {
+      by_weight.of(element).exact().equals(@content(amount, element))
+    } by {
+      zero_adds_nothing(
+        by_weight.of(element).exact(),
+        @per_milligram.of(element).exact().times(@size_of(amount, :weight)),
+        @per_liter.of(element).exact().times(@size_of(amount, :volume)),
+      )
+    }
+
+    return by_weight
+  }
 
   by_volume = @per_liter.times(@convert(amount, :volume))
   found = by_weight.plus(by_volume)
