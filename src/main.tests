@@ -137,3 +137,106 @@ test "a line that makes no sense is pointed out, wherever it is" {
     "{lines[..at].map(line => "{line}\n").join("")}{indent}splash 5 L\n{lines[at..].join("\n")}"
   expect Notebook.read(changed) fails mistake and mistake.line == at + 1
 }
+
+const batch = "water 40 L\ndose 200 mL Part A\ndose 200 mL Part B\ndose 26 mL Cal-Mag\n"
+
+// Runs the sample notebook with another log, which starts on line 45.
+fn run_with_log(log: Str) -> CommandResult {
+  sample = example.utf8_lossy()
+  run_command("-", input: sample.cut_text("\n2027-").0 + log)
+}
+
+test "plain water with a supplement in it gets the whole mix" with scenarios {
+  with_tool(() => {
+    expect run_with_log("water 40 L\ndose 110 g Epsom salt") == CommandResult {
+      stdout: """
+        The tank holds 40 L.
+
+        Nutrient     Now  After dose  Ceiling  (ppm)
+        N           0.00      154.17   180.00
+        P           0.00       38.86        -
+        K           0.00      177.41   220.00
+        Ca          0.00      136.30        -
+        Mg        269.50      304.63        -
+        S         354.75      389.30        -
+        Fe          0.00        2.37     4.00
+
+        Next dose: the usual mix for 40 L of water.
+
+        Part A   1000 marks  (20 full syringes)
+        Part B   1000 marks  (20 full syringes)
+        Cal-Mag   130 marks  (2 full syringes and 30 marks)
+
+        Once it's in the tank, add this to the log:
+        dose 200 mL Part A
+        dose 200 mL Part B
+        dose 26 mL Cal-Mag
+
+        """,
+    }
+  })
+}
+
+test "water that replaces a drain is fed in spite of a supplement" with scenarios {
+  with_tool(() => {
+    expect run_with_log("{batch}drain 10 L\nwater to 40 L\ndose 20 g Epsom salt") == CommandResult {
+      stdout: """
+        The tank holds 40 L.
+
+        Nutrient     Now  After dose  Ceiling  (ppm)
+        N         117.27      154.11   180.00
+        P          29.56       38.85        -
+        K         134.95      177.35   220.00
+        Ca        103.68      136.24        -
+        Mg         77.88       86.82        -
+        S          93.63      102.62        -
+        Fe          1.81        2.37     4.00
+
+        Next dose: the usual mix for 9.56 L of water.
+
+        Part A   239 marks  (4 full syringes and 39 marks)
+        Part B   239 marks  (4 full syringes and 39 marks)
+        Cal-Mag   31 marks
+
+        Once it's in the tank, add this to the log:
+        dose 47.8 mL Part A
+        dose 47.8 mL Part B
+        dose 6.2 mL Cal-Mag
+
+        """,
+    }
+  })
+}
+
+test "a ceiling on a plentiful nutrient cuts the dose for a short one" with scenarios {
+  with_tool(() => {
+    log = "{batch}drain 10 L\nwater to 40 L\ndose 10 g Calcium nitrate"
+    expect run_with_log(log) == CommandResult {
+      stdout: """
+        The tank holds 40 L.
+
+        Nutrient     Now  After dose  Ceiling  (ppm)
+        N         156.02      179.58   180.00
+        P          29.56       35.51        -
+        K         134.95      162.12   220.00
+        Ca        151.18      172.00        -
+        Mg         28.88       34.70        -
+        S          29.13       34.99        -
+        Fe          1.81        2.17     4.00
+
+        Next dose: the usual mix for 6.15 L of water.
+        The N ceiling cuts it down from 9.56 L.
+
+        Part A   153 marks  (3 full syringes and 3 marks)
+        Part B   153 marks  (3 full syringes and 3 marks)
+        Cal-Mag   20 marks
+
+        Once it's in the tank, add this to the log:
+        dose 30.6 mL Part A
+        dose 30.6 mL Part B
+        dose 4 mL Cal-Mag
+
+        """,
+    }
+  })
+}

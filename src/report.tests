@@ -161,3 +161,85 @@ test "with no dose, there's no column for one" {
 
     """
 }
+
+// All of the P comes from Phos, which has one mark for every 4 L.
+const coarse_setup = """
+  syringe 60 mL marked every 1 mL
+  bottle Grow
+    N 30 g/L
+    K 40 g/L
+  bottle Phos
+    P 100 g/L
+  bottle Silica
+    Si 20 g/L
+  mix
+    5 mL/L Grow
+    0.25 mL/L Phos
+    1 mL/L Silica
+
+  """
+
+test "a nutrient other than N, P or K counts only through the total" {
+  log = "water 40 L\ndose 200 mL Grow\ndose 10 mL Phos"
+  expect status(Notebook.read(coarse_setup + log), none) == """
+    The tank holds 40.21 L.
+
+    Nutrient     Now  After dose  Ceiling  (ppm)
+    N         149.22      155.89        -
+    P          24.87       24.86        -
+    K         198.96      207.86        -
+    Si          0.00        0.50        -
+
+    Next dose: the usual mix for 2 L of water.
+
+    Grow    9 marks
+    Phos    0 marks  (too little for this syringe)
+    Silica   1 mark
+
+    Once it's in the tank, add this to the log:
+    dose 9 mL Grow
+    dose 1 mL Silica
+
+    """
+}
+
+test "3 L short of P is nothing, if a mark of its part feeds 4 L" {
+  log = "water 43 L\ndose 220 mL Grow\ndose 10 mL Phos\ndose 44 mL Silica"
+  expect status(Notebook.read(coarse_setup + log), none) == """
+    The tank holds 43.27 L.
+
+    Nutrient     Now  Ceiling  (ppm)
+    N         152.52        -
+    P          23.11        -
+    K         203.36        -
+    Si         20.34        -
+
+    No dose: the tank is at or above the usual strength.
+
+    """
+}
+
+test "5 L short of P is 4 L, if a mark of its part feeds 4 L" {
+  log = "water 45 L\ndose 230 mL Grow\ndose 10 mL Phos\ndose 46 mL Silica"
+  expect status(Notebook.read(coarse_setup + log), none) == """
+    The tank holds 45.29 L.
+
+    Nutrient     Now  After dose  Ceiling  (ppm)
+    N         152.36      165.52        -
+    P          22.08       24.28        -
+    K         203.15      220.70        -
+    Si         20.32       22.07        -
+
+    Next dose: the usual mix for 4 L of water.
+
+    Grow    20 marks
+    Phos      1 mark
+    Silica   4 marks
+
+    Once it's in the tank, add this to the log:
+    dose 20 mL Grow
+    dose 1 mL Phos
+    dose 4 mL Silica
+
+    """
+}
