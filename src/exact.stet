@@ -6,6 +6,8 @@ pub spec fn Exact.whole(n: Int) -> Exact { Exact { top: max(n, 0), bottom: 1 } }
 
 pub spec fn Exact.is_zero(self) -> Bool { @top == 0 }
 
+pub spec fn Exact.is_whole(self) -> Bool { @top % @bottom == 0 }
+
 pub spec fn Exact.equals(self, other: Exact) -> Bool { @top * other.bottom == other.top * @bottom }
 
 pub spec fn Exact.at_most(self, other: Exact) -> Bool { @top * other.bottom <= other.top * @bottom }

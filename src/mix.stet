@@ -77,12 +77,20 @@ fn Part.of(product: Product, rate: Amount, syringe: Syringe) -> Part {
   }
 }
 
+// The milligrams of an element that the part supplies to a liter of water.
+spec fn Part.usual(self, element: Element) -> Exact {
+  @per_mark.of(element).exact().times(@marks_per_liter.exact())
+}
+
+// True if a whole number of marks is just right for this much water.
+spec fn Part.can_feed(self, liters: Exact) -> Bool {
+  @marks_per_liter.exact().times(liters).is_whole()
+}
+
 // The milligrams of an element that the first `count` parts supply to a liter of water.
 pub spec fn Mix.usual(self, element: Element, count: Int) -> Exact {
   if not 0 < count <= @parts.size { return Exact.whole(0) }
-  part = @parts[count - 1]
-  @usual(element, count - 1)
-    .plus(part.per_mark.of(element).exact().times(part.marks_per_liter.exact()))
+  @usual(element, count - 1).plus(@parts[count - 1].usual(element))
 }
 
 // Returns what the mix supplies to one liter of plain water.
@@ -105,7 +113,7 @@ pub fn Mix.per_liter(self) -> Nutrients {
         term.of(element).exact(),
         sum.of(element).exact(),
         @usual(element, at),
-        part.per_mark.of(element).exact().times(part.marks_per_liter.exact()),
+        part.usual(element),
       )
     }
   }
@@ -120,10 +128,46 @@ pub fn Mix.main_part(self) -> Int {
     else panic("a mix has at least one part")
 }
 
+// The liters that a liter of water comes to, once the first `count` parts are in it.
+spec fn Mix.solution(self, count: Int) -> Exact {
+  if not 0 < count <= @parts.size { return Exact.whole(1) }
+  @solution(count - 1)
+    .plus(@parts[count - 1].marks_per_liter.exact().times(@syringe.liters_per_mark.exact()))
+}
+
+// True if no part supplies more of the element than this one, and none before it supplies as much.
+spec fn Mix.is_main_source(self, source: Int, element: Element) -> Bool {
+  0 <= source < @parts.size and every at, part in @parts {
+    most = @parts[source].usual(element)
+    part.usual(element).at_most(most) and (at >= source or not most.at_most(part.usual(element)))
+  }
+}
+
+// True if the tank lacks at least as much of the element as the mix gives to `liters` of water.
+spec fn Mix.is_short(self, tank: Tank, element: Element, liters: Exact) -> Bool {
+  usual = @usual(element, @parts.size)
+  if usual.is_zero() { return false }
+  fed = tank.weight(element).over(usual).times(@solution(@parts.size))
+  fed.plus(liters).at_most(tank.liters.exact())
+}
+
+// True if it's short by `liters` or more, and whole marks of its main source feed just that water.
+spec fn Mix.calls_for(self, tank: Tank, element: Element, liters: Exact) -> Bool {
+  @is_short(tank, element, liters)
+    and any at, part in @parts { @is_main_source(at, element) and part.can_feed(liters) }
+}
+
 // Treats the tank as some solution of the usual strength plus some plain water, and returns the
 // liters of plain water. Strength is the total of the nutrients that the mix supplies, whichever
 // product they came from, so a new batch or brand doesn't get the same water fed twice.
 pub fn Mix.unfed_liters(self, tank: Tank) -> Ratio {
+  // It's all that N, P or K calls for, however much the tank has of anything else.
+  claim every element: Element, liters: Exact {
+    if element is :nitrogen | :phosphorus | :potassium and @calls_for(tank, element, liters) {
+      liters.at_most(result.exact())
+    }
+  }
+
   usual = @per_liter()
   elements = Element.all.filter(element => usual.has(element))
   fed_water = tank.nutrients.total(elements).over(usual.total(elements))

@@ -94,8 +94,15 @@ fn Model.apply(edit self, step: Step) {
 
 fn Model.liters_to_feed(self, water: Liters?) -> F64 {
   usual = [0, 1].map(n => ml_per_liter[0] * mg_per_ml[0][n] + ml_per_liter[1] * mg_per_ml[1][n])
-  usual_ppm = (usual[0] + usual[1]) / (1.0 + (ml_per_liter[0] + ml_per_liter[1]) / 1000.0)
-  var liters = water.map(given => F64(given)) else (@liters() - (@mg[0] + @mg[1]) / usual_ppm)
+  swell = 1.0 + (ml_per_liter[0] + ml_per_liter[1]) / 1000.0
+  var unfed = @liters() - swell * (@mg[0] + @mg[1]) / (usual[0] + usual[1])
+  for n in 0..2 {
+    fed_by_a_mark = 0.25 / ml_per_liter[n]  // Most of the N is from Grow, and of the K from Stock.
+    short = @liters() - swell * @mg[n] / usual[n]
+    unfed = max(unfed, (short / fed_by_a_mark).floor() * fed_by_a_mark)
+  }
+
+  var liters = water.map(given => F64(given)) else unfed
   for n in 0..2 {
     liters = min(liters, (@ceilings[n] * @liters() - @mg[n]) / usual[n])
   }
@@ -159,4 +166,8 @@ test "concentrations and doses match the model" (nitrogen: u8, potassium: u8, st
 
 test "a tank that has dried down to one mark matches the model" {
   compare_with_model(1, 1, [:water_to(8), :follow_advice(none), :evaporate(8), :salt(8)])
+}
+
+test "a supplement that's rich in K, under high ceilings, matches the model" {
+  compare_with_model(255, 255, [:salt(each(u8(1), 4, 9, 15)), :follow_advice(none), :water(7)])
 }

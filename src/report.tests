@@ -243,3 +243,32 @@ test "5 L short of P is 4 L, if a mark of its part feeds 4 L" {
 
     """
 }
+
+type MarksPerLiter = Int where 1 <= it <= 9
+type Drained = Int where 1 <= it <= 40
+
+test "what a drain took of N, P and K is put back, whatever else is plentiful" (
+  rates: [MarksPerLiter; 4],
+  drained: Drained,
+  plentiful: Element,
+  grams: u8,
+) {
+  // Each of N, P and K has a part of its own, and so does the plentiful nutrient.
+  var symbols: List<Text> = ["N", "P", "K"]
+  _ = symbols.push_unique(plentiful.symbol)
+  var bottles = "", parts = "", batch = "", ml_per_liter = 1000
+  for at, symbol in symbols {
+    bottles.add("bottle Part {symbol}\n {symbol} 10 g/L\n")
+    parts.add(" {rates[at]} mL/L Part {symbol}\n")
+    batch.add("dose {40 * rates[at]} mL Part {symbol}\n")
+    ml_per_liter += rates[at]
+  }
+
+  text = "syringe 10 mL marked every 1 mL\n{bottles}mix\n{parts}water 40 L\n{batch}"
+    + "drain {drained * ml_per_liter} mL\nwater {drained} L\n"
+    + "powder Supplement\n {plentiful.symbol} 10%\ndose {grams} g Supplement"
+  printed = status(Notebook.read(text), none)
+  for at, symbol in symbols {
+    expect printed.contains("\ndose {drained * rates[at]} mL Part {symbol}\n")
+  }
+}
