@@ -1,12 +1,6 @@
 # Notes
 
 ## Open questions
-- **How large is "the next dose of her usual mix"?** The spec doesn't say. Here it keeps the mix's
-  proportions, and brings the total of the mix's nutrients back to that of a fresh batch. So water
-  that replaces a drain is fed, and water that replaces evaporation isn't. A grower who feeds every
-  top-up asks for that with `--for`. One nutrient can stand in for another: with the sample's mix,
-  110 g of Epsom salt in 40 L of fresh water gets no dose, though it has no N. The alternative is to
-  dose for the nutrient that's shortest, and leave the others to their ceilings.
 - **Should a dose's own volume count toward the room under a ceiling?** Here it doesn't, so the
   ceiling holds whichever part is poured first, and a second run may find room for more marks. A
   weak stock is cut short: at 100 mL/L, a ceiling of 95 ppm stops at 86.76 a dose that would reach
@@ -28,6 +22,8 @@
 5. Weight is never turned into volume, or back, without that product's own density.
 6. All that I pour in is counted, whatever units its label uses. Nothing is lost to rounding.
 7. A line that can't be understood, or can't have happened, is pointed out and never guessed at.
+8. Without `--for`, plenty of one nutrient never shrinks the dose that N, P or K calls for. Only a
+   ceiling cuts it.
 
 ## Other rules
 - A liquid dose raises the level by its volume. A powder doesn't, and nor does a weighed liquid

@@ -11,28 +11,37 @@ what you supplied and drained, and ignores what the plants absorb. It never chan
 The tank holds 40 L.
 
 Nutrient     Now  After dose  Ceiling  (ppm)
-N         113.13      153.94   180.00
-P          28.66       38.96        -
-K         130.84      177.86   220.00
-Ca         99.61      135.65        -
-Mg         27.66       37.69        -
-S          28.24       38.39        -
+N         113.13      154.08   180.00
+P          28.66       39.00        -
+K         130.84      178.03   220.00
+Ca         99.61      135.77        -
+Mg         27.66       37.72        -
+S          28.24       38.43        -
 Fe          1.75        2.38     4.00
 
-Next dose: the usual mix for 10.63 L of water.
+Next dose: the usual mix for 10.64 L of water.
 
-Part A   265 marks  (5 full syringes and 15 marks)
-Part B   265 marks  (5 full syringes and 15 marks)
+Part A   266 marks  (5 full syringes and 16 marks)
+Part B   266 marks  (5 full syringes and 16 marks)
 Cal-Mag   34 marks
 
 Once it's in the tank, add this to the log:
-dose 53 mL Part A
-dose 53 mL Part B
+dose 53.2 mL Part A
+dose 53.2 mL Part B
 dose 6.8 mL Cal-Mag
 ```
 
-The dose brings the tank's total nutrients back to those of a fresh batch, or as near as your
-ceilings allow. To feed a set amount of water instead, under the same ceilings:
+The dose keeps your mix's proportions. As far as your ceilings allow, it feeds the largest of these
+amounts of water:
+- What brings the total of the mix's nutrients back to that of a fresh batch.
+- For each of N, P and K that the mix supplies, what brings back that nutrient alone. This is rounded
+  down to whole marks of the part that supplies most of it, or the first listed in a tie. If that
+  part has one mark for every 4 L, 5 L short counts as 4 L, and 3 L as nothing.
+
+Other nutrients count only through the total, so one of them can stay short. Restoring a short
+nutrient can take the rest above a fresh batch, so give a ceiling to any that mustn't rise.
+
+To feed a set amount of water instead, under the same ceilings:
 
     out/lettuce example.txt --for 5L
 
@@ -81,7 +90,8 @@ amounts, ceilings and events that were read from its lines, and reading those is
 | About | Proved | Only tested |
 |-|-|-|
 | Ceilings | The marks that are printed take no nutrient above any ceiling that was read, and add none of one that's already over. | Reading a ceiling, and turning one on an oxide into its element. |
-| The dose | Each part gets its usual rate for the same amount of water, rounded down to a whole mark. That's less water than was wanted only when a ceiling changes the marks, and that much of the mix would reach it if the level didn't rise. With a mix and some water, the report has the dose unless its main part comes to no marks. | How much water needs feeding, and which part is the main one. |
+| The water to feed | Without `--for`, it's the largest of the total's figure and those for N, P and K. Each of those three is worked out and rounded as above, whatever else the tank holds. | The total's figure. |
+| The dose | Each part gets its usual rate for the same amount of water, rounded down to a whole mark. That's less water than was wanted only when a ceiling changes the marks, and that much of the mix would reach it if the level didn't rise. With a mix and some water, the report has the dose unless its main part comes to no marks. | Which part is the main one. |
 | Products | A logged dose, an ingredient and a mark of the mix each hold just what the label says of that amount. Weight becomes volume, or the reverse, by the product's own density. It has none unless a line of its own gives one, and with none, measuring it the other way from its label is refused. | The sizes of units, turning a label's words and oxide factors into strengths, matching an oxide to its element, the limits on a density and of 100%, and keeping and finding a product by its name. |
 | Concentrates | The volume that a recipe makes holds all that its ingredients did, and nothing else. No line of it is passed over. | That its liquids fit in that volume. |
 | The log | The tank starts empty, and is changed only by the events that were read, each once and in order. Water and evaporation change the level as written, and no nutrient. A drain takes the same share of every nutrient as of the water. A dose adds just what it holds. Applying an event fails just when it takes more than the tank has, lowers it to a higher level, or lacks a density. | Splitting the text into lines and comments, telling what a line says, dates, and naming the line of a mistake. |

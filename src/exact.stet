@@ -89,6 +89,38 @@ pub proof fn difference_is_unique(whole: Exact, part: Exact, rest: Exact) {
 }
 
 proof fn plus_cancels(a: Exact, b: Exact, term: Exact) {
-  require a.plus(term).equals(term.plus(b))
-  claim a.equals(b)
+  claim if a.plus(term).equals(term.plus(b)) { a.equals(b) }
+  claim if a.plus(term).at_most(term.plus(b)) { a.at_most(b) }
+}
+
+// What fits in a whole beside a part, in whatever form that's written, is what fits in the rest.
+pub proof fn fits_in_rest(whole: Exact, part: Exact, true_part: Exact, rest: Exact, other: Exact) {
+  require part.equals(true_part), not part.at_most(whole) or rest.plus(part).equals(whole)
+  claim true_part.plus(other).at_most(whole) == (part.at_most(whole) and other.at_most(rest))
+
+  prove true_part.plus(other).equals(part.plus(other))
+  prove true_part.plus(other).at_most(whole) == part.plus(other).at_most(whole)
+
+  if part.plus(other).at_most(whole) {
+    order_chains(part.plus(other), whole, rest.plus(part))
+    plus_cancels(other, rest, part)
+  } else if part.at_most(whole) and other.at_most(rest) {
+    plus_keeps_order(other, rest, part, part)
+    order_chains(part.plus(other), rest.plus(part), whole)
+  }
+}
+
+// Of the numbers up to a limit that come to a whole number at this rate, the floor's is the
+// largest.
+pub proof fn floor_is_largest(rate: Exact, limit: Exact, floor: Int) {
+  require not rate.is_zero(), floor >= 0, not Exact.whole(floor + 1).at_most(rate.times(limit))
+  claim every other: Exact {
+    if rate.times(other).is_whole() and other.at_most(limit) {
+      other.at_most(Exact.whole(floor).over(rate))
+    }
+  } by {
+    times_keeps_order(other, limit, rate)
+    prove not Exact.whole(floor + 1).at_most(rate.times(other))
+    prove rate.times(other).at_most(Exact.whole(floor))
+  }
 }

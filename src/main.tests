@@ -68,23 +68,23 @@ test "the sample notebook" with scenarios {
       The tank holds 40 L.
 
       Nutrient     Now  After dose  Ceiling  (ppm)
-      N         113.13      153.94   180.00
-      P          28.66       38.96        -
-      K         130.84      177.86   220.00
-      Ca         99.61      135.65        -
-      Mg         27.66       37.69        -
-      S          28.24       38.39        -
+      N         113.13      154.08   180.00
+      P          28.66       39.00        -
+      K         130.84      178.03   220.00
+      Ca         99.61      135.77        -
+      Mg         27.66       37.72        -
+      S          28.24       38.43        -
       Fe          1.75        2.38     4.00
 
-      Next dose: the usual mix for 10.63 L of water.
+      Next dose: the usual mix for 10.64 L of water.
 
-      Part A   265 marks  (5 full syringes and 15 marks)
-      Part B   265 marks  (5 full syringes and 15 marks)
+      Part A   266 marks  (5 full syringes and 16 marks)
+      Part B   266 marks  (5 full syringes and 16 marks)
       Cal-Mag   34 marks
 
       Once it's in the tank, add this to the log:
-      dose 53 mL Part A
-      dose 53 mL Part B
+      dose 53.2 mL Part A
+      dose 53.2 mL Part B
       dose 6.8 mL Cal-Mag
 
       """

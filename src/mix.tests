@@ -59,3 +59,28 @@ test "any nutrient of the mix counts toward the tank's strength" {
   text = "{supplies}bottle One\n {symbol} 5 g/L\nmix\n 10 mL/L One\nwater 40 L\ndose 300 mL One"
   expect mix_of(text).unfed_liters(Notebook.read(text).tank).in_full() == "10"
 }
+
+test "a short nutrient is rounded to the marks of its main source, or the first of a tie" {
+  // A mark of Fine feeds 3 L, and one of Coarse 4 L. At 12 g/L, Coarse supplies as much as Fine.
+  (fine, coarse) = (" 1/3 mL/L Fine\n", " 1/4 mL/L Coarse\n")
+  (grams, parts, liters) = each(
+    (11, coarse + fine, "9"),
+    (12, fine + coarse, "9"),
+    (12, coarse + fine, "8"),
+    (13, fine + coarse, "8"),
+  )
+  symbol = each("N", "P", "K")
+  text = "syringe 1 mL marked every 1 mL\nbottle Fine\n {symbol} 9 g/L\n"
+    + "bottle Coarse\n {symbol} {grams} g/L\nbottle Mag\n Mg 50 g/L\npowder Epsom\n Mg 10%\n"
+    + "mix\n 1 mL/L Mag\n{parts}water 11 L\ndose 100 g Epsom"
+  expect mix_of(text).unfed_liters(Notebook.read(text).tank).in_full() == liters
+}
+
+test "only N, P and K call for a dose by themselves" {
+  symbol = each(Element.all).symbol
+  other = if symbol == "Mg" { "S" } else { "Mg" }
+  text = "{supplies}bottle Two\n {symbol} 5 g/L\n {other} 5 g/L\npowder Extra\n {other} 10%\n"
+    + "mix\n 10 mL/L Two\nwater 40 L\ndose 100 g Extra"
+  expect mix_of(text).unfed_liters(Notebook.read(text).tank).in_full()
+    == if symbol is "N" | "P" | "K" { "40" } else { "0" }
+}

@@ -36,6 +36,15 @@ pub fn Ratio.at_most(self, other: Ratio) -> Bool {
 
 pub fn Ratio.equals(self, other: Ratio) -> Bool { @at_most(other) and other.at_most(self) }
 
+pub fn Ratio.max(self, other: Ratio) -> Ratio {
+  claim result == self or (result == other and not other.is_zero())
+  claim every low: Exact {
+    if low.at_most(@exact()) or low.at_most(other.exact()) { low.at_most(result.exact()) }
+  }
+
+  if other.at_most(self) { self } else { other }
+}
+
 pub fn Ratio.plus(self, other: Ratio) -> Ratio {
   claim result.exact().equals(@exact().plus(other.exact()))
 

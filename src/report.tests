@@ -272,3 +272,16 @@ test "what a drain took of N, P and K is put back, whatever else is plentiful" (
     expect printed.contains("\ndose {drained * rates[at]} mL Part {symbol}\n")
   }
 }
+
+test "a part that's hard to measure doesn't have her overfeed the others week after week" {
+  var text = coarse_setup + "water 40 L\n"
+  drained = each(1, 3, 5, 7)
+  for _ in 0..20 {
+    printed = status(Notebook.read(text), none)
+    text.add(printed.cut_text("add this to the log:\n").1 else "")
+
+    // A fresh batch has 149 ppm of N, and the 4 L that a mark of Phos feeds adds 15.
+    expect Notebook.read(text).tank.ppm(:nitrogen) is some(ppm) and ppm.at_most(Ratio(164))
+    text.add("drain {drained} L\nwater to 40 L\n")
+  }
+}
