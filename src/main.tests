@@ -240,3 +240,36 @@ test "a ceiling on a plentiful nutrient cuts the dose for a short one" with scen
     }
   })
 }
+
+test "a top-up to 4 L, typed for 40 L, is refused" with scenarios {
+  with_tool(() => {
+    expect run_with_log("{batch}water to 4 L\ndrain 3 L\nwater to 40 L") == CommandResult {
+      exit_code: 1,
+      stderr: "lettuce: line 49: by the log, the tank holds 40.426 L here, and 4 L is less than half "
+        + "of that. If the level really fell that far, write \"evaporate to\" or \"drain to\" first\n",
+    }
+  })
+}
+
+test "a top-up may name half the level, or any level once its fall is logged" with scenarios {
+  with_tool(() => {
+    log = "{batch}water to 40 L\nwater to 20 L\nevaporate to 3 L\nwater to 4 L"
+    expect run_with_log(log) == CommandResult {
+      stdout: """
+        The tank holds 4 L.
+
+        Nutrient      Now  Ceiling  (ppm)
+        N         1558.15   180.00   OVER
+        P          392.76        -
+        K         1793.02   220.00   OVER
+        Ca        1377.55        -
+        Mg         383.70        -
+        S          387.00        -
+        Fe          24.00     4.00   OVER
+
+        No dose: the tank is at or above the usual strength.
+
+        """,
+    }
+  })
+}
