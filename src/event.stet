@@ -18,12 +18,14 @@ pub spec fn Event.leads(self, before: Tank, after: Tank) -> Bool {
   is_only_water = after.nutrients == before.nutrients
   match self {
     :water(liters) => is_only_water and now.equals(was.plus(liters.exact()))
-    :water_to(level) => is_only_water and now.equals(level.exact())
+    :water_to(level) => is_only_water and now.equals(level.exact()) and keeps_half(was, now)
     :evaporate(loss) => is_only_water and loss.lowers(was, now)
     :drain(loss) => is_in_proportion(before, after) and loss.lowers(was, now)
     :dose(serving) => serving.is_added(before, after)
   }
 }
+
+spec fn keeps_half(was: Exact, now: Exact) -> Bool { was.over(Exact.whole(2)).at_most(now) }
 
 spec fn Loss.lowers(self, was: Exact, now: Exact) -> Bool {
   match self {
@@ -44,7 +46,8 @@ spec fn is_in_proportion(before: Tank, after: Tank) -> Bool {
 
 spec fn Event.can_happen(self, tank: Tank) -> Bool {
   match self {
-    :water(_) | :water_to(_) => true
+    :water(_) => true
+    :water_to(level) => keeps_half(tank.liters.exact(), level.exact())
     :evaporate(loss) | :drain(loss) => loss.fits(tank)
     :dose(serving) => not serving.product.lacks_density_for(serving.amount)
   }

@@ -65,7 +65,13 @@ fn Model.apply(edit self, step: Step) {
       @level += liters * marks_per_liter
     }
     :water_to(liters) => {
-      @text.add("water to {liters} L\n")
+      line = "water to {liters} L\n"
+      if 2 * liters * marks_per_liter < @level {
+        expect Notebook.read(@text + line) fails mistake and mistake.line == @text.lines().size + 1
+        @text.add("evaporate to {liters} L\n")
+      }
+
+      @text.add(line)
       @level = liters * marks_per_liter
     }
     :evaporate(liters) => if liters * marks_per_liter < @level {

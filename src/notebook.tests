@@ -25,6 +25,18 @@ test "topping up to a mark needs no line for the evaporation before it" {
   expect after("water to 39 L") == after("evaporate to 35 L\nwater 4 L")
 }
 
+test "a top-up may name exactly half of the level, but not a hair less" {
+  expect after("water to 20 L") == "20 L, 4000 mg"
+  low = each("19.99999999999999999999999 L", "40 mL", "0 L")
+  expect after("water to {low}") fails Mistake { line: 5, .. }
+  expect after("drain to 4 L\nwater to 4 L") == "4 L, 400 mg"
+}
+
+test "only a dry tank can be topped up to nothing" {
+  expect after("evaporate all\nwater to 0 L") == "0 L, 4000 mg"
+  expect after("evaporate to 0.001 mL\nwater to 0 L") fails Mistake { line: 6, .. }
+}
+
 test "a wrong line is refused by its number" {
   wrong = each(
     "drain 41 L",
