@@ -8,8 +8,6 @@
 - **Should a liquid with no density be refused when it's dosed by weight?** Here its nutrients count
   and its volume doesn't, so a later drain takes too large a share, which errs low against a ceiling.
   After 1 kg in 10 L, a drain of 9 L and a refill, it shows 100 ppm where 1.2 g/mL would give 169.
-- **Should `water to` be refused below the log's level?** Here the difference is taken to have
-  evaporated, so a top-up after a dose needs no other line. But `4 L` typed for `40 L` is believed.
 - **Are two decimal places enough?** A ceiling of 0.045 ppm is kept exactly, but shown as 0.05. The
   alternative is more places for trace nutrients.
 - **Whose teaspoons and gallons?** US ones: 768 teaspoons make a gallon of 3.785411784 L.
@@ -24,6 +22,7 @@
 7. A line that can't be understood, or can't have happened, is pointed out and never guessed at.
 8. Without `--for`, plenty of one nutrient never shrinks the dose that N, P or K calls for. Only a
    ceiling cuts it.
+9. No `water to` line ever lowers the level by more than half.
 
 ## Other rules
 - A liquid dose raises the level by its volume. A powder doesn't, and nor does a weighed liquid
@@ -36,7 +35,6 @@
 - A logged dose is always counted, even if it breaks a ceiling.
 - No dose is suggested until the part that supplies the most nutrients comes to a whole mark. Any
   other part that comes to less is shown as 0 marks.
-- `water to` may name a level below the log's. The difference is taken to have evaporated.
 - A tank that dries out keeps its nutrients, even through `drain all`, and gets no dose until it
   has water. Meanwhile any of them that has a ceiling is marked `OVER`.
 - A powder can't be in the mix, even with a density, since a syringe can't measure it.

@@ -79,6 +79,10 @@ A comment starts with `# `, and upper and lower case are the same.
 The program only knows the level that you log. **If the level has dropped, write `evaporate to`
 before you log a drain or ask for a dose.**
 
+`water to` may name as little as exactly half of the log's level, and the difference is taken to have
+evaporated. Any less is refused as a slip. If the level really fell that far, write `evaporate to`
+or `drain to` first.
+
 Numbers look like `2`, `0.5` or `1/4`. Volumes are in mL, L, or US tsp, tbsp, fl oz, cup, qt and
 gal. Weights are in mg, g, kg, wt oz and lb. A rate looks like `2 tsp/gal` or `12 g per 5 gal`.
 The nutrients are N, P, K, Ca, Mg, S, Fe, Mn, Zn, B, Cu, Mo, Cl, Ni, Si, Na, Co, Se, I, V and Al.
@@ -94,7 +98,7 @@ amounts, ceilings and events that were read from its lines, and reading those is
 | The dose | Each part gets its usual rate for the same amount of water, rounded down to a whole mark. That's less water than was wanted only when a ceiling changes the marks, and that much of the mix would reach it if the level didn't rise. With a mix and some water, the report has the dose unless its main part comes to no marks. | Which part is the main one. |
 | Products | A logged dose, an ingredient and a mark of the mix each hold just what the label says of that amount. Weight becomes volume, or the reverse, by the product's own density. It has none unless a line of its own gives one, and with none, measuring it the other way from its label is refused. | The sizes of units, turning a label's words and oxide factors into strengths, matching an oxide to its element, the limits on a density and of 100%, and keeping and finding a product by its name. |
 | Concentrates | The volume that a recipe makes holds all that its ingredients did, and nothing else. No line of it is passed over. | That its liquids fit in that volume. |
-| The log | The tank starts empty, and is changed only by the events that were read, each once and in order. Water and evaporation change the level as written, and no nutrient. A drain takes the same share of every nutrient as of the water. A dose adds just what it holds. Applying an event fails just when it takes more than the tank has, lowers it to a higher level, or lacks a density. | Splitting the text into lines and comments, telling what a line says, dates, and naming the line of a mistake. |
+| The log | The tank starts empty, and is changed only by the events that were read, each once and in order. Water and evaporation change the level as written, and no nutrient. No `water to` lowers the level by more than half. A drain takes the same share of every nutrient as of the water. A dose adds just what it holds. Applying an event fails just when it takes more than the tank has, lowers it to a higher level, tops it up to less than half of its level, or lacks a density. | Splitting the text into lines and comments, telling what a line says, dates, and naming the line of a mistake. |
 | The report | It's only printed for a notebook that was read with no mistake. The tank behind "After dose" is the present one plus the marks shown. Each nutrient that's in either tank or has a ceiling gets a row, with its figures rounded to two places or shown as `<0.01`, and `OVER` just when it's over now. Each part's row has its own marks, its full syringes and odd marks come to the same, and its line to log has exactly those marks in mL. | The tank's level as printed, the column titles, the layout, the reason for no dose, the other sentences, that the mix and syringe in use are the ones that were read, exit codes, and that a line to log reads back as the same dose. |
 | Numbers | A decimal or a fraction is read as exactly its value, and one that's written in full loses nothing. | Finding where a number ends in a line. |
 

@@ -29,10 +29,20 @@ pub fn Tank.add_water(edit self, liters: Ratio) {
   @liters = @liters.plus(liters)
 }
 
-// Tops up to a mark. If the log had left the level above it, the difference has evaporated.
+// Tops up to a mark. If the log had left the level above it, the difference has evaporated, but a
+// fall of more than half is likelier to be a slip.
 pub fn Tank.top_up_to(edit self, level: Ratio) {
-  claim @liters == level
+  claim succeeds == (old @liters).exact().at_most(level.exact().times(Exact.whole(2)))
+  claim @liters == if succeeds { level } else { old @liters }
   claim @nutrients == old @nutrients
+
+  if not @liters.at_most(level.times(Ratio(2))) {
+    fail Refusal(
+      "by the log, the tank holds {@liters.in_full()} L here, and {level.in_full()} L is less than "
+        + "half of that. If the level really fell that far, "
+        + "write \"evaporate to\" or \"drain to\" first"
+    )
+  }
 
   @liters = level
 }
