@@ -1,16 +1,7 @@
 # Notes
 
 ## Open questions
-- **Should a dose's own volume count toward the room under a ceiling?** Here it doesn't, so the
-  ceiling holds whichever part is poured first, and a second run may find room for more marks. A
-  weak stock is cut short: at 100 mL/L, a ceiling of 95 ppm stops at 86.76 a dose that would reach
-  90.91. The alternative is to judge only the tank after the whole dose.
-- **Should a liquid with no density be refused when it's dosed by weight?** Here its nutrients count
-  and its volume doesn't, so a later drain takes too large a share, which errs low against a ceiling.
-  After 1 kg in 10 L, a drain of 9 L and a refill, it shows 100 ppm where 1.2 g/mL would give 169.
-- **Are two decimal places enough?** A ceiling of 0.045 ppm is kept exactly, but shown as 0.05. The
-  alternative is more places for trace nutrients.
-- **Whose teaspoons and gallons?** US ones: 768 teaspoons make a gallon of 3.785411784 L.
+None.
 
 ## Rules that must always hold
 1. A suggested dose never takes a nutrient above my ceiling, and adds none of one that's over it.
@@ -25,8 +16,10 @@
 9. No `water to` line ever lowers the level by more than half.
 
 ## Other rules
-- A liquid dose raises the level by its volume. A powder doesn't, and nor does a weighed liquid
-  with no density.
+- A liquid dose raises the level by its volume. A powder doesn't.
+- A dose's own volume doesn't count as room under a ceiling, so the ceiling holds whichever part is
+  poured first.
+- A ceiling is kept exactly, but shown to two places, so 0.045 ppm appears as 0.05.
 - A ceiling is only said to cut a dose if it takes at least one mark off it.
 - A nutrient that's over its ceiling stops the dose only if the mix supplies it.
 - A ceiling on an oxide is converted to its element, and shown as that.

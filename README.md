@@ -83,6 +83,9 @@ before you log a drain or ask for a dose.**
 evaporated. Any less is refused as a slip. If the level really fell that far, write `evaporate to`
 or `drain to` first.
 
+A liquid that's dosed by weight and has no density adds its nutrients but no volume, so a later drain
+takes too large a share of them. Giving it a density makes later drains exact.
+
 Numbers look like `2`, `0.5` or `1/4`. Volumes are in mL, L, or US tsp, tbsp, fl oz, cup, qt and
 gal. Weights are in mg, g, kg, wt oz and lb. A rate looks like `2 tsp/gal` or `12 g per 5 gal`.
 The nutrients are N, P, K, Ca, Mg, S, Fe, Mn, Zn, B, Cu, Mo, Cl, Ni, Si, Na, Co, Se, I, V and Al.
