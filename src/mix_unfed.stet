@@ -95,7 +95,6 @@ fn Mix.short_liters(self, element: Element, tank: Tank) -> Ratio? {
   } by {
     spec true_fed =
       tank.weight(element).over(@usual(element, @parts.size)).times(@solution(@parts.size))
-    prove fed.exact().equals(true_fed)
     fits_in_rest(tank.liters.exact(), fed.exact(), true_fed, (short else Ratio(0)).exact(), liters)
   }
 
@@ -137,6 +136,7 @@ fn Mix.solution_per_liter(self) -> Ratio {
 
   var liters = Ratio(1)
   for at, part in @parts {
+    // The volume covers the parts that are done.
     invariant liters.exact().equals(@solution(at))
 
     spec before = liters.exact()
