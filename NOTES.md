@@ -14,6 +14,11 @@ None.
 8. Without `--for`, plenty of one nutrient never shrinks the dose that N, P or K calls for. Only a
    ceiling cuts it.
 9. No `water to` line ever lowers the level by more than half.
+10. If I follow a plan and add its lines to the log, they're accepted, "Now" shows the figures that
+    "After change" did, and nothing is `OVER`.
+11. A plan never has me drain more than I need to: no higher mark under the fill level works, and
+    nor does leaving the drain out.
+12. Without `--change`, a `tank` entry changes no report.
 
 ## Other rules
 - A liquid dose raises the level by its volume. A powder doesn't.
@@ -30,6 +35,8 @@ None.
   other part that comes to less is shown as 0 marks.
 - A tank that dries out keeps its nutrients, even through `drain all`, and gets no dose until it
   has water. Meanwhile any of them that has a ceiling is marked `OVER`.
+- A tank that's above its fill level is left there by a plan with no drain, and dosed at that level.
+- A `tank` entry can't be dated or indented.
 - A powder can't be in the mix, even with a density, since a syringe can't measure it.
 - A product may list no nutrients, but the mix as a whole has to supply some.
 - A label lists each element once. A product's elements come to at most 100% of its weight, and if
