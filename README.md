@@ -55,6 +55,7 @@ A comment starts with `# `, and upper and lower case are the same.
 
 | Entry | Meaning |
 |-|-|
+| `tank 40 L marked every 1 L` | The level that you fill to, and the marks on the tank's side. That level is a whole number of marks, from 1 to 1,000, and the log may go above it. The entry may stand anywhere |
 | `syringe 10 mL marked every 0.2 mL` | What you measure doses with |
 | `oxide P2O5 is 0.4364 P` | A factor, needed for each oxide that you name |
 | `ceiling N 180 ppm` | The most that a dose may lead to. ppm means mg/L |

@@ -1,5 +1,6 @@
 # A sample notebook. Copy it, and put in the numbers from your own labels.
 
+tank 40 L marked every 1 L
 syringe 10 mL marked every 0.2 mL
 
 oxide P2O5 is 0.4364 P

@@ -125,7 +125,7 @@ test "a damaged notebook gets a report or a refusal" (position: u16, new_byte: u
 }
 
 test "a stray line break in the last line makes one more line" {
-  check_damaged(5237, each(u8(11), 12, 13))
+  check_damaged(u16(example.size - 25), each(u8(11), 12, 13))
 }
 
 test "a line that makes no sense is pointed out, wherever it is" {
@@ -138,9 +138,20 @@ test "a line that makes no sense is pointed out, wherever it is" {
   expect Notebook.read(changed) fails mistake and mistake.line == at + 1
 }
 
+const tank_entry = "tank 40 L marked every 1 L\n"
+
+test "a tank entry changes no report, wherever it stands and however small the tank is" {
+  without = example.utf8_lossy().replace(tank_entry, "")
+  lines = without.lines()
+  at = each(0..=lines.size)
+  if lines.get(at) is some(line) and line.starts_with(" ") { return }
+  text = "{lines[..at].join("\n")}\ntank 5 L marked every 1 L\n{lines[at..].join("\n")}"
+  expect report.status(Notebook.read(text), none) == report.status(Notebook.read(without), none)
+}
+
 const batch = "water 40 L\ndose 200 mL Part A\ndose 200 mL Part B\ndose 26 mL Cal-Mag\n"
 
-// Runs the sample notebook with another log, which starts on line 45.
+// Runs the sample notebook with another log, which starts on line 46.
 fn run_with_log(log: Str) -> CommandResult {
   sample = example.utf8_lossy()
   run_command("-", input: sample.cut_text("\n2027-").0 + log)
@@ -245,7 +256,7 @@ test "a top-up to 4 L, typed for 40 L, is refused" with scenarios {
   with_tool(() => {
     expect run_with_log("{batch}water to 4 L\ndrain 3 L\nwater to 40 L") == CommandResult {
       exit_code: 1,
-      stderr: "lettuce: line 49: by the log, the tank holds 40.426 L here, and 4 L is less than half "
+      stderr: "lettuce: line 50: by the log, the tank holds 40.426 L here, and 4 L is less than half "
         + "of that. If the level really fell that far, write \"evaporate to\" or \"drain to\" first\n",
     }
   })

@@ -3,6 +3,7 @@ import time
 import ./ceiling { Ceiling }
 import ./event { Event }
 import ./factors { Factors }
+import ./gauge { Gauge }
 import ./mix { Mix }
 import ./outline { Entry, Line }
 import ./phrase { Phrase }
@@ -15,6 +16,7 @@ pub type Notebook {
   factors: Factors = Factors(),
   shelf: Shelf = Shelf(),
   pub readonly tank: Tank,
+  pub readonly gauge: Gauge? = none,
   pub readonly ceilings: List<Ceiling> = [],
   syringe: Syringe? = none,
   pub readonly mix: Mix? = none,
@@ -88,6 +90,9 @@ fn Notebook.read_single_line(edit self, edit phrase: Phrase) {
   } else if phrase.accept("syringe") {
     if @syringe is not none { fail Refusal("there's a syringe already") }
     @syringe = Syringe.read(edit phrase)
+  } else if phrase.accept("tank") {
+    if @gauge is not none { fail Refusal("there's a tank already") }
+    @gauge = Gauge.read(edit phrase)
   } else if phrase.accept("ceiling") {
     @add_ceiling(Ceiling.read(edit phrase, @factors))
   } else {

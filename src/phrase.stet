@@ -83,6 +83,14 @@ pub fn Phrase.amount(edit self) -> Amount {
 // Reads a volume, and returns it in liters.
 pub fn Phrase.volume(edit self) -> Ratio { in_liters(@amount()) }
 
+// Reads a phrase such as "10 mL marked every 0.2 mL", and returns both volumes in liters.
+pub fn Phrase.marked_volume(edit self) -> (Ratio, Ratio) {
+  whole = @volume()
+  @demand("marked")
+  @demand("every")
+  (whole, @volume())
+}
+
 // Reads a rate, such as "2 tsp/gal" or "12 g per 5 gal", and returns the amount for one liter.
 pub fn Phrase.rate(edit self) -> Amount {
   amount = @amount()

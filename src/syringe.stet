@@ -16,10 +16,7 @@ pub fn Syringe.read(edit phrase: Phrase) -> Syringe {
       and Exact.whole(result.marks_when_full.value()).times(mark.exact()).equals(capacity.exact())
   }
 
-  capacity = phrase.volume()
-  phrase.demand("marked")
-  phrase.demand("every")
-  mark = phrase.volume()
+  (capacity, mark) = phrase.marked_volume()
   if capacity.is_zero() or mark.is_zero() or not capacity.over(mark).is_whole() {
     fail Refusal("a full syringe has to be a whole number of marks, and at least one")
   }
