@@ -15,6 +15,7 @@ import ./tank { Tank }
 pub data Portion { liters: Ratio, limit: Ceiling? }
 
 pub data Dose {
+  wanted: Ratio,  // the liters of water that it would feed with no ceilings
   portion: Portion,
   marks: List<Nat>,  // one for each part of the mix
   tank_after: Tank,
@@ -82,8 +83,21 @@ pub spec fn Dose.is_enough(self, mix: Mix, tank: Tank, ceilings: [Ceiling], want
     }
 }
 
+// Returns the dose for what's unfed in the tank, or for `water` liters if that's given.
+pub fn next_for(mix: Mix, tank: Tank, ceilings: [Ceiling], water: Ratio?) -> Dose {
+  claim result.wanted == (water else mix.unfed_liters(tank))
+  claim result.is_safe(mix, tank, ceilings)
+  claim result.is_enough(mix, tank, ceilings, result.wanted)
+
+  suggest(mix, tank, ceilings, water else mix.unfed_liters(tank))
+}
+
+// The minor parts alone would barely feed the tank, so they'd be suggested again on every run.
+pub fn Dose.is_worth_giving(self, mix: Mix) -> Bool { not @marks[mix.main_part()].is_zero() }
+
 // Returns the usual mix for `wanted` liters of water, or for as many as the ceilings allow.
-pub fn suggest(mix: Mix, tank: Tank, ceilings: [Ceiling], wanted: Ratio) -> Dose {
+fn suggest(mix: Mix, tank: Tank, ceilings: [Ceiling], wanted: Ratio) -> Dose {
+  claim result.wanted == wanted
   claim result.is_safe(mix, tank, ceilings)
   claim result.is_enough(mix, tank, ceilings, wanted)
 
@@ -110,10 +124,10 @@ pub fn suggest(mix: Mix, tank: Tank, ceilings: [Ceiling], wanted: Ratio) -> Dose
 
   // A ceiling that falls within the last mark of each part has cut nothing.
   if is_full_dose(mix, marks, wanted) {
-    return Dose { portion: Portion { liters: wanted, limit: none }, marks, tank_after }
+    return Dose { wanted, portion: Portion { liters: wanted, limit: none }, marks, tank_after }
   }
 
-  Dose { portion, marks, tank_after }
+  Dose { wanted, portion, marks, tank_after }
 }
 
 fn is_full_dose(mix: Mix, marks: [Nat], liters: Ratio) -> Bool {

@@ -22,7 +22,8 @@ pub fn status(notebook: Notebook, water: Ratio?) -> Text {
     any next: Dose {
       next.is_safe(mix, notebook.tank, notebook.ceilings)
         and next.is_enough(mix, notebook.tank, notebook.ceilings, wanted)
-        and result == with_dose(notebook, mix, next, wanted)
+        and next.wanted == wanted
+        and result == with_dose(notebook, mix, next)
     }
   } else {
     with_dose never called and any reason: Text { result == without_dose(notebook, reason) }
@@ -32,8 +33,7 @@ pub fn status(notebook: Notebook, water: Ratio?) -> Text {
   mix = notebook.mix else return without_dose(notebook, "the notebook has no mix")
   if tank.liters.is_zero() { return without_dose(notebook, "add water first") }
 
-  wanted = water else mix.unfed_liters(tank)
-  with_dose(notebook, mix, dose.suggest(mix, tank, notebook.ceilings, wanted), wanted)
+  with_dose(notebook, mix, dose.next_for(mix, tank, notebook.ceilings, water))
 }
 
 fn without_dose(notebook: Notebook, reason: Str) -> Text {
@@ -42,7 +42,7 @@ fn without_dose(notebook: Notebook, reason: Str) -> Text {
   "{concentrations(notebook, none)}\nNo dose: {reason}.\n"
 }
 
-fn with_dose(notebook: Notebook, mix: Mix, next: Dose, wanted: Ratio) -> Text {
+fn with_dose(notebook: Notebook, mix: Mix, next: Dose) -> Text {
   require next.marks.size == mix.parts.size
 
   // The "After dose" column, the marks and the lines to log are all of the same dose.
@@ -50,7 +50,7 @@ fn with_dose(notebook: Notebook, mix: Mix, next: Dose, wanted: Ratio) -> Text {
     result
       == concentrations(notebook, next.tank_after)
         + "\n"
-        + summary(next, wanted)
+        + summary(next)
         + "\n"
         + measures(mix, next)
         + "\n"
@@ -59,15 +59,11 @@ fn with_dose(notebook: Notebook, mix: Mix, next: Dose, wanted: Ratio) -> Text {
     any reason: Text { result == without_dose(notebook, reason) }
   }
 
-  // The minor parts alone would barely feed the tank, so they'd be suggested again on every run.
-  main = mix.main_part()
-  if next.marks[main].is_zero() {
-    return without_dose(notebook, why_none(next, mix.parts[main].name))
-  }
+  if not next.is_worth_giving(mix) { return without_dose(notebook, why_none(mix, next)) }
 
   [
     concentrations(notebook, next.tank_after),
-    summary(next, wanted),
+    summary(next),
     measures(mix, next),
     log_lines(mix, next),
   ].join("\n")
@@ -143,20 +139,20 @@ fn nutrient_row(element: Element, notebook: Notebook, after_dose: Tank?) -> List
   row
 }
 
-fn why_none(next: Dose, main_part: Str) -> Text {
+fn why_none(mix: Mix, next: Dose) -> Text {
   if next.portion.limit is some(ceiling) {
     "the {ceiling.element.symbol} ceiling leaves too little room"
   } else if next.portion.liters.is_zero() {
     "the tank is at or above the usual strength"
   } else {
-    "{main_part} comes to less than one mark"
+    "{mix.parts[mix.main_part()].name} comes to less than one mark"
   }
 }
 
-fn summary(next: Dose, wanted: Ratio) -> Text {
+fn summary(next: Dose) -> Text {
   line = "Next dose: the usual mix for {liters_text(next.portion.liters)} of water.\n"
   ceiling = next.portion.limit else return line
-  "{line}The {ceiling.element.symbol} ceiling cuts it down from {liters_text(wanted)}.\n"
+  "{line}The {ceiling.element.symbol} ceiling cuts it down from {liters_text(next.wanted)}.\n"
 }
 
 spec fn shows_marks(row: [Text], name: Str, marks: Nat) -> Bool {
