@@ -12,6 +12,7 @@ import ./report
 data Options {
   notebook: cli.FileOrDash,  // your labels, recipes and log, or - for standard input
   water: Text?,  // dose this much water, such as 5L, however strong the tank is. Ceilings apply
+  change: Bool,  // plan the least drain, the water and the dose that keep to your ceilings
 }
 
 Options is cli.Cli { notebook as "NOTEBOOK", water as "--for VOLUME" }
@@ -24,11 +25,26 @@ fn Options.liters_to_feed(self) -> Ratio? {
   liters
 }
 
+// Returns none if she asked for a water change, and the notebook has no tank entry.
+fn Options.report_on(self, notebook: Notebook, water: Ratio?) -> Text? {
+  if @change {
+    report.change(notebook, try notebook.gauge, water)
+  } else {
+    report.status(notebook, water)
+  }
+}
+
 fn main() -> u8 {
   // All that's printed, apart from the help, is the report on a whole notebook with no mistake.
   claim before io.write_stdout(printed) {
     any Notebook.read returned notebook {
-      any Options.liters_to_feed returned water { printed == report.status(notebook, water) }
+      any Options.liters_to_feed(given) returned water {
+        if given.change {
+          notebook.gauge is some(gauge) and printed == report.change(notebook, gauge, water)
+        } else {
+          printed == report.status(notebook, water)
+        }
+      }
     }
   }
 
@@ -52,7 +68,12 @@ fn main() -> u8 {
     return io.report(1, "lettuce: line {mistake.line}: {system.unquoted_line(mistake.reason)}")
   }
 
-  io.write_stdout(report.status(notebook, water)) catch e {
+  printed = options.report_on(notebook, water) else return io.report(
+    2,
+    "lettuce: --change needs an entry in the notebook such as \"tank 40 L marked every 1 L\"",
+  )
+
+  io.write_stdout(printed) catch e {
     return io.report(3, "lettuce: the output is incomplete: {e}")
   }
 

@@ -1,18 +1,24 @@
 // Puts the results into words. Concentrations are rounded only here.
+part report_change
+
 import big { Nat }
 import printf
 import unicode
+import ./ceiling { Ceiling }
 import ./dose { Dose }
 import ./exact { Exact }
+import ./gauge { Gauge }
 import ./mix { Mix }
 import ./notebook { Notebook }
 import ./numeral
 import ./nutrients { Element }
+import ./plan { Plan }
 import ./ratio { Ratio }
 import ./syringe { Syringe }
 import ./tank { Tank }
 
 const log_heading = "Once it's in the tank, add this to the log:\n"
+const no_mix = "the notebook has no mix"
 
 // Returns the concentrations and the next dose, which is for `water` liters if that's given.
 pub fn status(notebook: Notebook, water: Ratio?) -> Text {
@@ -30,7 +36,7 @@ pub fn status(notebook: Notebook, water: Ratio?) -> Text {
   }
 
   tank = notebook.tank
-  mix = notebook.mix else return without_dose(notebook, "the notebook has no mix")
+  mix = notebook.mix else return without_dose(notebook, no_mix)
   if tank.liters.is_zero() { return without_dose(notebook, "add water first") }
 
   with_dose(notebook, mix, dose.next_for(mix, tank, notebook.ceilings, water))
@@ -54,6 +60,7 @@ fn with_dose(notebook: Notebook, mix: Mix, next: Dose) -> Text {
         + "\n"
         + measures(mix, next)
         + "\n"
+        + log_heading
         + log_lines(mix, next)
   } else {
     any reason: Text { result == without_dose(notebook, reason) }
@@ -65,12 +72,12 @@ fn with_dose(notebook: Notebook, mix: Mix, next: Dose) -> Text {
     concentrations(notebook, next.tank_after),
     summary(next),
     measures(mix, next),
-    log_lines(mix, next),
+    log_heading + log_lines(mix, next),
   ].join("\n")
 }
 
-fn concentrations(notebook: Notebook, after_dose: Tank?) -> Text {
-  spec listed = Element.all.filter_map(element => nutrient_row(element, notebook, after_dose))
+fn concentrations(notebook: Notebook, after: Tank?, after_title: Str = "After dose") -> Text {
+  spec listed = Element.all.filter_map(element => nutrient_row(element, notebook, after))
 
   // Each nutrient that has a row is in the table, and nothing else is.
   claim listed.is_empty() or any unicode.format_table(rows, _) returned laid_out {
@@ -78,11 +85,11 @@ fn concentrations(notebook: Notebook, after_dose: Tank?) -> Text {
   }
 
   heading = "The tank holds {liters_text(notebook.tank.liters)}.\n"
-  body = Element.all.filter_map(element => nutrient_row(element, notebook, after_dose))
+  body = Element.all.filter_map(element => nutrient_row(element, notebook, after))
   if body.is_empty() { return heading }
 
   var titles: List<Text> = ["Nutrient", "Now"]
-  if after_dose is not none { titles.push("After dose") }
+  if after is not none { titles.push(after_title) }
   var rows: List<List<Text>> = [titles + ["Ceiling", "(ppm)"]]
   rows.append(body)
   "{heading}\n{unicode.format_table(rows, [:left, :right, :right, :right, :right])}"
@@ -101,23 +108,23 @@ spec fn shows_ppm(cell: [u8], ppm: Ratio?) -> Bool {
   if ppm is some(known) { shows_number(cell, known.exact()) } else { cell == "-" }
 }
 
-fn nutrient_row(element: Element, notebook: Notebook, after_dose: Tank?) -> List<Text>? {
+fn nutrient_row(element: Element, notebook: Notebook, after: Tank?) -> List<Text>? {
   spec now = notebook.tank
   spec own = notebook.ceilings.first_where(each => each.element == element)
-  spec ceiling_column = if after_dose is none { 2 } else { 3 }
+  spec ceiling_column = if after is none { 2 } else { 3 }
 
   // A nutrient is only left out if it has no ceiling, and there's none of it before or after.
   claim (result is none)
     == (own is none
       and now.weight(element).is_zero()
-      and (after_dose else now).weight(element).is_zero())
+      and (after else now).weight(element).is_zero())
 
   claim if result is some(row) {
     row.size > ceiling_column
       and row[0] == element.symbol
       and shows_ppm(row[1], now.ppm(element))
       and shows_ppm(row[ceiling_column], own?.ppm)
-      and if after_dose is some(tank) { shows_ppm(row[2], tank.ppm(element)) }
+      and if after is some(tank) { shows_ppm(row[2], tank.ppm(element)) }
   }
 
   claim if result is some(row) {
@@ -129,11 +136,11 @@ fn nutrient_row(element: Element, notebook: Notebook, after_dose: Tank?) -> List
   }
 
   ceiling = notebook.ceilings.first_where(each => each.element == element)
-  is_dosed = after_dose is some(tank) and tank.nutrients.has(element)
+  is_dosed = after is some(tank) and tank.nutrients.has(element)
   if ceiling is none and not notebook.tank.nutrients.has(element) and not is_dosed { return none }
 
   var row: List<Text> = [element.symbol, ppm_text(notebook.tank.ppm(element))]
-  if after_dose is some(tank) { row.push(ppm_text(tank.ppm(element))) }
+  if after is some(tank) { row.push(ppm_text(tank.ppm(element))) }
   row.push(ppm_text(ceiling?.ppm))
   if ceiling is some(limit) and limit.room_in(notebook.tank) is none { row.push("OVER") }
   row
@@ -218,11 +225,10 @@ fn how_to_draw(marks: Nat, syringe: Syringe) -> Text? {
 
 fn log_lines(mix: Mix, next: Dose) -> Text {
   require next.marks.size == mix.parts.size
-  claim result
-    == log_heading + range_list(0, mix.parts.size)
-      .flat_map(at => log_line(mix.parts[at].name, next.marks[at], mix.syringe).bytes)
+  claim result == range_list(0, mix.parts.size)
+    .flat_map(at => log_line(mix.parts[at].name, next.marks[at], mix.syringe).bytes)
 
-  var text: Text = log_heading
+  var text = ""
   for at, part in mix.parts { text.add(log_line(part.name, next.marks[at], mix.syringe)) }
   text
 }
