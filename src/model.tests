@@ -5,6 +5,7 @@ import ./ratio { Ratio }
 import ./report
 
 const supplies = """
+  tank 30 L marked every 2 L
   syringe 5 mL marked every 0.25 mL
   oxide K2O is 0.83 K
   powder Salt
@@ -46,6 +47,7 @@ type Step =
   | drain_all
   | salt(grams: u8)
   | follow_advice(Liters?)
+  | follow_plan(Liters?)
 
 const marks_per_liter = 4000
 
@@ -80,9 +82,7 @@ fn Model.apply(edit self, step: Step) {
     }
     :drain(liters) => if liters * marks_per_liter < @level {
       @text.add("drain {liters} L\n")
-      left = @level - liters * marks_per_liter
-      for nutrient in 0..2 { @mg[nutrient] *= F64(left) / F64(@level) }
-      @level = left
+      @drain_to(@level - liters * marks_per_liter)
     }
     :drain_all => {
       @text.add("drain all\n")
@@ -95,7 +95,13 @@ fn Model.apply(edit self, step: Step) {
       @mg[1] += F64(grams) * 460.0 * 0.83
     }
     :follow_advice(water) => @follow_advice(water)
+    :follow_plan(water) => @follow_plan(water)
   }
+}
+
+fn Model.drain_to(edit self, left: Int) {
+  for nutrient in 0..2 { @mg[nutrient] *= F64(left) / F64(@level) }
+  @level = left
 }
 
 fn Model.liters_to_feed(self, water: Liters?) -> F64 {
@@ -134,6 +140,79 @@ fn Model.follow_advice(edit self, water: Liters?) {
 
   @text.add(printed.cut_text("add this to the log:\n").1 else "")
   if printed.contains("After dose") { @compare_concentrations(printed, 2) }
+}
+
+// A choice's lines for the log, and the liters that its drain leaves, if it has one.
+data Choice { lines: Text, drain_to: Int? }
+
+const fill_liters = 30
+
+fn Model.choices(self) -> List<Choice> {
+  refill = "water to {fill_liters} L\n"
+  is_low = @level < fill_liters * marks_per_liter
+  var choices: List<Choice> = [Choice { lines: if is_low { refill } else { "" }, drain_to: none }]
+  for mark in reverse 0..fill_liters / 2 {
+    liters = 2 * mark
+    if liters * marks_per_liter >= @level { continue }
+    drain: Text = if liters == 0 { "drain all\n" } else { "drain to {liters} L\n" }
+    choices.push(Choice { lines: drain + refill, drain_to: liters })
+  }
+
+  choices
+}
+
+// Returns what an ordinary run would print if these lines were added to the log.
+fn Model.printed_with(self, lines: Str, water: Liters?) -> Text {
+  Model { ..self, text: @text + lines }.printed(water)
+}
+
+fn named_ceiling(printed: Str) -> Str? {
+  if printed.contains(" N ceiling ") {
+    "N"
+  } else if printed.contains(" K ceiling ") {
+    "K"
+  } else {
+    none
+  }
+}
+
+// This finds the plan as she did by hand, by trying each choice in the log until one works.
+fn Model.follow_plan(edit self, water: Liters?) {
+  notebook = Notebook.read(@text)
+  gauge = notebook.gauge else panic("the supplies have a tank")
+  printed = report.change(notebook, gauge, water.map(liters => Ratio(u64(liters))))
+  @compare_concentrations(printed, 1)
+  expect printed.count("OVER") == @printed(water).count("OVER")
+
+  for choice in @choices() {
+    trial = @printed_with(choice.lines, water)
+    if not trial.contains("OVER") and named_ceiling(trial) is none {
+      @follow_choice(choice, printed, water)
+      return
+    }
+  }
+
+  fresh = @printed_with("water 1 L\ndrain all\nwater {fill_liters} L\n", water)
+  if named_ceiling(fresh) is some(symbol) {
+    expect printed.ends_with(
+      "No plan: the {symbol} ceiling would cut the dose even in fresh water.\n"
+    )
+  } else {
+    expect @level == 0 and printed.ends_with("No plan: add water first.\n")
+  }
+}
+
+fn Model.follow_choice(edit self, choice: Choice, plan: Str, water: Liters?) {
+  logged_before = @text.size
+  @text.add(choice.lines)
+  if choice.drain_to is some(liters) { @drain_to(liters * marks_per_liter) }
+  @level = max(@level, fill_liters * marks_per_liter)
+  @follow_advice(water)
+
+  expect @text[logged_before..] == (plan.cut_text("add this to the log:\n").1 else "")
+  expect plan.contains("After change") == (@text.size > logged_before)
+  if @text.size > logged_before { @compare_concentrations(plan, 2) }
+  expect not @printed(water).contains("OVER")
 }
 
 fn Model.compare_concentrations(self, printed: Str, column: Size) {
@@ -176,4 +255,11 @@ test "a tank that has dried down to one mark matches the model" {
 
 test "a supplement that's rich in K, under high ceilings, matches the model" {
   compare_with_model(255, 255, [:salt(each(u8(1), 4, 9, 15)), :follow_advice(none), :water(7)])
+}
+
+test "plans match the model, from a tank that's dry, low, full or overfull" {
+  level = each(0, 1, 16, 30, 45)
+  water: Liters? = each(none, 12)
+  steps: List<Step> = [:water_to(level), :salt(each(u8(0), 7, 20, 255)), :follow_plan(water)]
+  compare_with_model(each(u8(80), 100), 120, steps)
 }

@@ -424,3 +424,33 @@ test "with no plan, the ceiling that's named is the tightest in fresh water" {
   expect change_for(change_setup + ceilings + log)
     .ends_with("OVER\n\nNo plan: the K ceiling would cut the dose even in fresh water.\n")
 }
+
+// Returns the nutrients with their figures in this column, except those that there's none of.
+fn figures_in(printed: Str, column: Size) -> List<Text> {
+  rows = printed.split_text("\n\n").list()[1].lines()
+  rows[1..].filter_map(row => {
+    cells = row.words().list()
+    if cells[column] == "0.00" { none } else { "{cells[0]} {cells[column]}" }
+  })
+}
+
+type TankMarks = Int where 1 <= it <= 12
+type Level = Int where 1 <= it <= 60
+
+test "a plan's lines are accepted, give its figures and leave nothing OVER" (
+  marks: TankMarks,
+  liters: Level,
+  grow: u8,
+  kelp: u8,
+  sodium: u8,
+) {
+  unit = each("0 L", "0/3 L", "/7 gal", " tsp")
+  text = "{change_setup}tank {marks}{unit} marked every 1{unit}\n"
+    + "ceiling N 160 ppm\nceiling Na {sodium} ppm\n"
+    + "water {liters} L\ndose {grow} mL Grow\ndose {kelp} mL Kelp\n"
+  planned = change_for(text)
+  logged = planned.cut_text("add this to the log:\n").1 else ""
+  printed = status(Notebook.read(text + logged), none)
+  expect figures_in(printed, 1) == figures_in(planned, if logged.is_empty() { 1 } else { 2 })
+  expect not printed.contains("OVER")
+}

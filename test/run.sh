@@ -56,6 +56,24 @@ awk 'BEGIN {
 expect_exit 0 "$PROGRAM" tank
 expect_text out "$(cat expected)"
 
+# The most marks that a tank can have, after that log. This ceiling makes every one of them fail.
+expect_exit 2 "$PROGRAM" tank --change
+expect_text err 'tank 40 L marked every 1 L'
+echo 'tank 40 L marked every 40 mL' >> tank
+sed 's/N 120 ppm/N 90 ppm/' tank > tight
+expect_exit 0 "$PROGRAM" tight --change
+expect_text out 'No plan: the N ceiling would cut the dose even in fresh water.'
+
+# An overdose, and the way out of it.
+echo 'dose 1 L Grow' >> tank
+expect_exit 0 "$PROGRAM" tank --change
+expect_text out OVER
+after=$(awk '$1 == "N" { print $3 }' out)
+sed '1,/add this to the log/d' out >> tank
+expect_exit 0 "$PROGRAM" tank --change
+expect_text out "N         $after "
+expect_text out 'No drain is needed.'
+
 expect_exit 3 sh -c '"$PROGRAM" tank > /dev/full'
 expect_text err 'the output is incomplete'
 
