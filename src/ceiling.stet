@@ -20,6 +20,10 @@ pub spec fn Ceiling.is_respected(self, before: Tank, after: Tank) -> Bool {
     or after.weight(@element).equals(before.weight(@element))
 }
 
+pub spec fn Ceiling.holds_in(self, tank: Tank) -> Bool {
+  tank.weight(@element).at_most(@capacity(tank))
+}
+
 // The milligrams at which the tank's concentration is just the ceiling.
 pub spec fn Ceiling.capacity(self, tank: Tank) -> Exact { @ppm.exact().times(tank.liters.exact()) }
 

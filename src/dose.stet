@@ -88,6 +88,11 @@ pub fn next_for(mix: Mix, tank: Tank, ceilings: [Ceiling], water: Ratio?) -> Dos
   claim result.wanted == (water else mix.unfed_liters(tank))
   claim result.is_safe(mix, tank, ceilings)
   claim result.is_enough(mix, tank, ceilings, result.wanted)
+  claim every ceiling in ceilings {
+    if ceiling.holds_in(tank) { ceiling.holds_in(result.tank_after) }
+  } by {
+    ceiling_still_holds(ceiling, tank, result.tank_after, drawn(mix, result.marks, mix.parts.size))
+  }
 
   suggest(mix, tank, ceilings, water else mix.unfed_liters(tank))
 }

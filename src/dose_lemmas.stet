@@ -168,3 +168,17 @@ proof fn allowed_dose_respects_ceiling(
     order_chains(weight, ceiling.capacity(tank), ceiling.capacity(after))
   }
 }
+
+proof fn ceiling_still_holds(ceiling: Ceiling, tank: Tank, after: Tank, liters: Exact) {
+  require ceiling.holds_in(tank), ceiling.is_respected(tank, after)
+  require after.liters.exact().equals(tank.liters.exact().plus(liters))
+  claim ceiling.holds_in(after)
+
+  weight = after.weight(ceiling.element)
+  if weight.equals(tank.weight(ceiling.element)) {
+    prove tank.liters.exact().at_most(after.liters.exact())
+    times_keeps_order(tank.liters.exact(), after.liters.exact(), ceiling.ppm.exact())
+    order_chains(weight, tank.weight(ceiling.element), ceiling.capacity(tank))
+    order_chains(weight, ceiling.capacity(tank), ceiling.capacity(after))
+  }
+}

@@ -44,7 +44,7 @@ spec fn is_in_proportion(before: Tank, after: Tank) -> Bool {
   }
 }
 
-spec fn Event.can_happen(self, tank: Tank) -> Bool {
+pub spec fn Event.can_happen(self, tank: Tank) -> Bool {
   match self {
     :water(_) => true
     :water_to(level) => keeps_half(tank.liters.exact(), level.exact())

@@ -36,6 +36,11 @@ pub proof fn equality_chains(a: Exact, b: Exact, c: Exact) {
   claim a.equals(c)
 }
 
+pub proof fn same_order(low: Exact, a: Exact, b: Exact) {
+  require a.equals(b)
+  claim low.at_most(a) == low.at_most(b)
+}
+
 pub proof fn times_keeps_order(a: Exact, b: Exact, factor: Exact) {
   claim if a.at_most(b) { a.times(factor).at_most(b.times(factor)) }
   claim if a.equals(b) { a.times(factor).equals(b.times(factor)) }
