@@ -179,6 +179,5 @@ proof fn ceiling_still_holds(ceiling: Ceiling, tank: Tank, after: Tank, liters: 
     prove tank.liters.exact().at_most(after.liters.exact())
     times_keeps_order(tank.liters.exact(), after.liters.exact(), ceiling.ppm.exact())
     order_chains(weight, tank.weight(ceiling.element), ceiling.capacity(tank))
-    order_chains(weight, ceiling.capacity(tank), ceiling.capacity(after))
   }
 }

@@ -54,7 +54,6 @@ pub fn with_point(whole: Nat, places: Size) -> Text {
   claim value(result) == shifted(whole.value(), places)
 
   digits = whole.decimal().pad_start(places + 1, '0')
-  proof decimal_back(whole.value())
   proof leading_zeros_add_nothing(
     places + 1 - decimal(whole.value()).char_count(),
     decimal(whole.value()),
