@@ -1,7 +1,9 @@
 # Notes
 
 ## Open questions
-None.
+- Should a tank that's above its fill level be tried with a drain to just that level? A drain has to
+  end below it, so it isn't. That drain can't clear an `OVER`, but through rounding it can stop a
+  ceiling from cutting the dose. The plan then drains further than that, or there may be none.
 
 ## Rules that must always hold
 1. A suggested dose never takes a nutrient above my ceiling, and adds none of one that's over it.

@@ -45,9 +45,54 @@ To feed a set amount of water instead, under the same ceilings:
 
     out/lettuce example.txt --for 5L
 
-It exits with 0 after a report, even one with no dose or a nutrient marked `OVER`. It exits with 1
-for a mistake in the notebook, which it names by line, with 2 for a wrong option or an unreadable
-file, and with 3 if it couldn't print.
+It exits with 0 after a report, even one with no dose, no plan or a nutrient marked `OVER`. It exits
+with 1 for a mistake in the notebook, which it names by line, with 2 for a wrong option, an
+unreadable file or `--change` with no `tank` entry, and with 3 if it couldn't print.
+
+## Planning a water change
+When a nutrient is `OVER`, or a ceiling cuts your dose, `--change` gives the least to drain, the
+water to add and the dose after it. It needs a `tank` entry. This is the sample notebook, with
+`dose 250 mL Part B` added to its log:
+
+    out/lettuce example.txt --change
+
+```
+The tank holds 40.25 L.
+
+Nutrient     Now  After change  Ceiling  (ppm)
+N         227.79        176.87   180.00   OVER
+P          28.48         38.85        -
+K         130.03        177.34   220.00
+Ca        240.41        164.12        -
+Mg         27.49         37.89        -
+S          28.07         38.28        -
+Fe          1.74          2.37     4.00
+
+Drain 32.25 L, down to the 8 L mark.
+Add 32 L of water, up to the 40 L mark.
+Next dose: the usual mix for 34.12 L of water.
+
+Part A   853 marks  (17 full syringes and 3 marks)
+Part B   853 marks  (17 full syringes and 3 marks)
+Cal-Mag  111 marks  (2 full syringes and 11 marks)
+
+Once it's done, add this to the log:
+drain to 8 L
+water to 40 L
+dose 170.6 mL Part A
+dose 170.6 mL Part B
+dose 22.2 mL Cal-Mag
+```
+
+It tries no drain, and then each mark below both the present level and the fill level, from the
+highest down to 0. Each time, plain water brings the tank up to the fill level, if it's below that.
+It takes the first choice for which an ordinary run, with your `--for` if you gave it, would mark
+nothing `OVER` and name no ceiling as cutting or stopping the dose.
+
+If none works it says `No plan`. Either a ceiling would cut the dose even in fresh water, or the tank
+has dried out, and needs water before a drain can remove anything.
+
+**Only ceilings call for a drain, so a nutrient that has none can stay high.**
 
 ## The notebook
 Start from a copy of [example.txt](example.txt). Define each thing above the line that uses it.
@@ -104,8 +149,10 @@ amounts, ceilings and events that were read from its lines, and reading those is
 | Concentrates | The volume that a recipe makes holds all that its ingredients did, and nothing else. No line of it is passed over. | That its liquids fit in that volume. |
 | The log | The tank starts empty, and is changed only by the events that were read, each once and in order. Water and evaporation change the level as written, and no nutrient. No `water to` lowers the level by more than half. A drain takes the same share of every nutrient as of the water. A dose adds just what it holds. Applying an event fails just when it takes more than the tank has, lowers it to a higher level, tops it up to less than half of its level, or lacks a density. | Splitting the text into lines and comments, telling what a line says, dates, and naming the line of a mistake. |
 | The report | It's only printed for a notebook that was read with no mistake. The tank behind "After dose" is the present one plus the marks shown. Each nutrient that's in either tank or has a ceiling gets a row, with its figures rounded to two places or shown as `<0.01`, and `OVER` just when it's over now. Each part's row has its own marks, its full syringes and odd marks come to the same, and its line to log has exactly those marks in mL. | The tank's level as printed, the column titles, the layout, the reason for no dose, the other sentences, that the mix and syringe in use are the ones that were read, exit codes, and that a line to log reads back as the same dose. |
+| A plan | It's the first of the choices above that works, so no higher mark under the fill level does, and nor does leaving the drain out. There's none only if no choice works, and then the tank is dry or a ceiling cuts the dose in fresh water. Its drain and water change the tank by the log's own rules, and their lines to log have the exact levels. The tank behind "After change" is what those and the marks shown leave, and has nothing over its ceiling. The dose keeps the rules above. The fill level is just what the `tank` entry's amounts say. | That the lines read back as the same events, so that "Now" then shows the figures that "After change" did. The sentences and their figures, which `tank` entries are refused, that the one in use is the one that was read, and that it changes no report without `--change`. |
 | Numbers | A decimal or a fraction is read as exactly its value, and one that's written in full loses nothing. | Finding where a number ends in a line. |
 
-One test compares the printed figures with a separate model on generated logs. That cancelling a
-fraction leaves no remainder is checked on every call. The proofs are about runs that finish, so
+One test compares the printed figures with a separate model on generated logs, and each plan with
+what trying drains in the log finds. That cancelling a fraction leaves no remainder, and that the log
+accepts a plan's drain and water, are checked on every call. The proofs are about runs that finish, so
 that the tool doesn't crash is only tested, partly on damaged notebooks.
