@@ -1,9 +1,9 @@
 # Notes
 
 ## Open questions
-- Should a tank that's above its fill level be tried with a drain to just that level? A drain has to
-  end below it, so it isn't. That drain can't clear an `OVER`, but through rounding it can stop a
-  ceiling from cutting the dose. The plan then drains further than that, or there may be none.
+- What should `--weigh` show for a part that has no density, as the sample notebook's Part A and
+  Part B don't? The ticket asks for each part's weight, but rule 5 forbids a guess. For now that row
+  says `no density` in place of a weight, or `0.0 g` for 0 marks, and the other parts are weighed.
 
 ## Rules that must always hold
 1. A suggested dose never takes a nutrient above my ceiling, and adds none of one that's over it.
@@ -21,6 +21,9 @@
 11. A plan never has me drain more than I need to: no higher mark under the fill level works, and
     nor does leaving the drain out.
 12. Without `--change`, a `tank` entry changes no report.
+13. A weight that's shown is that of the marks beside it, rounded down to a tenth of a gram.
+14. `--weigh` never changes the marks, the plan or the lines to log.
+15. Without `--weigh`, no report shows a weight or has a column for one.
 
 ## Other rules
 - A liquid dose raises the level by its volume. A powder doesn't.
