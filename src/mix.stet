@@ -14,7 +14,12 @@ import ./tank { Tank }
 import ./units { Amount }
 
 // One product of the mix. Its rate is for each liter of plain water.
-pub data Part { name: Text, marks_per_liter: Ratio, per_mark: Nutrients }
+pub data Part {
+  name: Text,
+  marks_per_liter: Ratio,
+  per_mark: Nutrients,
+  mark_weight: Ratio?,  // in milligrams, or none if the product has no density
+}
 
 pub data Mix { syringe: Syringe, parts: List<Part> }
 
@@ -72,10 +77,12 @@ fn Part.of(product: Product, rate: Amount, syringe: Syringe) -> Part {
   claim fails
     == (product.lacks_density_for(mark) or (rate.measure is :weight and product.density is none))
 
+  one_mark = units.liters(syringe.liters_per_mark)
   Part {
     name: product.name,
     marks_per_liter: product.convert(rate, :volume).over(syringe.liters_per_mark),
-    per_mark: product.nutrients_in(units.liters(syringe.liters_per_mark)),
+    per_mark: product.nutrients_in(one_mark),
+    mark_weight: if product.density is none { none } else { product.convert(one_mark, :weight) },
   }
 }
 

@@ -27,6 +27,13 @@ test "a rate in any unit becomes marks" {
   expect mix.per_liter().of(:nitrogen).in_full() == "125"
 }
 
+test "a mark has a weight only by its product's own density, and not an ingredient's" {
+  recipe = " 1 L Grow\n makes 1 L\n"
+  concentrates = "concentrate Thick\n density 1.5 g/mL\n{recipe}concentrate Thin\n{recipe}"
+  mix = mix_of("{supplies}{concentrates}mix\n 1 g/L Grow\n 1 mL/L Thick\n 1 mL/L Thin")
+  expect mix.parts.map(part => part.mark_weight?.in_full() else "-") == ["625", "750", "-"]
+}
+
 test "water that replaces a drain is unfed, and water that replaces evaporation isn't" {
   expect unfed_after("") == "40"
   expect unfed_after("dose 400 mL Grow") == "0"
