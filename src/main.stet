@@ -13,6 +13,7 @@ data Options {
   notebook: cli.FileOrDash,  // your labels, recipes and log, or - for standard input
   water: Text?,  // dose this much water, such as 5L, however strong the tank is. Ceilings apply
   change: Bool,  // plan the least drain, the water and the dose that keep to your ceilings
+  weigh: Bool,  // also show what each part's marks weigh, in grams. A part needs a density for this
 }
 
 Options is cli.Cli { notebook as "NOTEBOOK", water as "--for VOLUME" }
@@ -28,9 +29,9 @@ fn Options.liters_to_feed(self) -> Ratio? {
 // Returns none if she asked for a water change, and the notebook has no tank entry.
 fn Options.report_on(self, notebook: Notebook, water: Ratio?) -> Text? {
   if @change {
-    report.change(notebook, try notebook.gauge, water)
+    report.change(notebook, try notebook.gauge, water, @weigh)
   } else {
-    report.status(notebook, water)
+    report.status(notebook, water, @weigh)
   }
 }
 
@@ -40,9 +41,10 @@ fn main() -> u8 {
     any Notebook.read returned notebook {
       any Options.liters_to_feed(given) returned water {
         if given.change {
-          notebook.gauge is some(gauge) and printed == report.change(notebook, gauge, water)
+          notebook.gauge is some(gauge)
+            and printed == report.change(notebook, gauge, water, given.weigh)
         } else {
-          printed == report.status(notebook, water)
+          printed == report.status(notebook, water, given.weigh)
         }
       }
     }

@@ -1,4 +1,4 @@
-// Puts the results into words. Concentrations are rounded only here.
+// Puts the results into words. Concentrations and weights are rounded only here.
 part report_change
 
 import big { Nat }
@@ -8,7 +8,7 @@ import ./ceiling { Ceiling }
 import ./dose { Dose }
 import ./exact { Exact }
 import ./gauge { Gauge }
-import ./mix { Mix }
+import ./mix { Mix, Part }
 import ./notebook { Notebook }
 import ./numeral
 import ./nutrients { Element }
@@ -21,7 +21,7 @@ const log_heading = "Once it's in the tank, add this to the log:\n"
 const no_mix = "the notebook has no mix"
 
 // Returns the concentrations and the next dose, which is for `water` liters if that's given.
-pub fn status(notebook: Notebook, water: Ratio?) -> Text {
+pub fn status(notebook: Notebook, water: Ratio?, weigh: Bool = false) -> Text {
   // The dose that's reported keeps to all of the notebook's ceilings, and is cut by nothing else.
   claim if notebook.mix is some(mix) and not notebook.tank.liters.is_zero() {
     wanted = water else mix.unfed_liters(notebook.tank)
@@ -29,7 +29,7 @@ pub fn status(notebook: Notebook, water: Ratio?) -> Text {
       next.is_safe(mix, notebook.tank, notebook.ceilings)
         and next.is_enough(mix, notebook.tank, notebook.ceilings, wanted)
         and next.wanted == wanted
-        and result == with_dose(notebook, mix, next)
+        and result == with_dose(notebook, mix, next, weigh)
     }
   } else {
     with_dose never called and any reason: Text { result == without_dose(notebook, reason) }
@@ -39,7 +39,7 @@ pub fn status(notebook: Notebook, water: Ratio?) -> Text {
   mix = notebook.mix else return without_dose(notebook, no_mix)
   if tank.liters.is_zero() { return without_dose(notebook, "add water first") }
 
-  with_dose(notebook, mix, dose.next_for(mix, tank, notebook.ceilings, water))
+  with_dose(notebook, mix, dose.next_for(mix, tank, notebook.ceilings, water), weigh)
 }
 
 fn without_dose(notebook: Notebook, reason: Str) -> Text {
@@ -48,7 +48,7 @@ fn without_dose(notebook: Notebook, reason: Str) -> Text {
   "{concentrations(notebook, none)}\nNo dose: {reason}.\n"
 }
 
-fn with_dose(notebook: Notebook, mix: Mix, next: Dose) -> Text {
+fn with_dose(notebook: Notebook, mix: Mix, next: Dose, weigh: Bool) -> Text {
   require next.marks.size == mix.parts.size
 
   // The "After dose" column, the marks and the lines to log are all of the same dose.
@@ -58,7 +58,7 @@ fn with_dose(notebook: Notebook, mix: Mix, next: Dose) -> Text {
         + "\n"
         + summary(next)
         + "\n"
-        + measures(mix, next)
+        + measures(mix, next, weigh)
         + "\n"
         + log_heading
         + log_lines(mix, next)
@@ -71,7 +71,7 @@ fn with_dose(notebook: Notebook, mix: Mix, next: Dose) -> Text {
   [
     concentrations(notebook, next.tank_after),
     summary(next),
-    measures(mix, next),
+    measures(mix, next, weigh),
     log_heading + log_lines(mix, next),
   ].join("\n")
 }
@@ -167,9 +167,10 @@ spec fn shows_marks(row: [Text], name: Str, marks: Nat) -> Bool {
 }
 
 // From one full syringe up, she draws by these words and not by the total.
-spec fn shows_syringes(row: [Text], marks: Nat, syringe: Syringe) -> Bool {
+spec fn shows_syringes(row: [Text], marks: Nat, syringe: Syringe, weigh: Bool) -> Bool {
+  column = if weigh { 3 } else { 2 }
   marks.value() < syringe.marks_when_full.value()
-    or (row.size >= 3 and row[2] == "(" + in_syringes(marks, syringe) + ")")
+    or (row.size > column and row[column] == "(" + in_syringes(marks, syringe) + ")")
 }
 
 spec fn in_syringes(marks: Nat, syringe: Syringe) -> [u8] {
@@ -182,14 +183,14 @@ spec fn with_noun(count: Int, noun: [u8]) -> [u8] {
   decimal(count) + " " + noun + if count == 1 { "" } else { "s" }
 }
 
-fn measures(mix: Mix, next: Dose) -> Text {
+fn measures(mix: Mix, next: Dose, weigh: Bool) -> Text {
   require next.marks.size == mix.parts.size
 
   // Each part has a row, with its name, its own marks and the same marks in full syringes.
   claim any unicode.format_table(rows, _) returned laid_out {
     result == laid_out and rows.size == mix.parts.size and every at, row in rows {
       shows_marks(row, mix.parts[at].name, next.marks[at])
-        and shows_syringes(row, next.marks[at], mix.syringe)
+        and shows_syringes(row, next.marks[at], mix.syringe, weigh)
     }
   }
 
@@ -198,17 +199,26 @@ fn measures(mix: Mix, next: Dose) -> Text {
     invariant rows.size == at
     invariant every done in 0..at {
       shows_marks(rows[done], mix.parts[done].name, next.marks[done])
-        and shows_syringes(rows[done], next.marks[done], mix.syringe)
+        and shows_syringes(rows[done], next.marks[done], mix.syringe, weigh)
     }
 
     marks = next.marks[at]
     var row: List<Text> = [part.name, counted(marks, "mark")]
+    if weigh { row.push(weight_text(marks, part)) }
     if how_to_draw(marks, mix.syringe) is some(advice) { row.push("({advice})") }
     if part.per_mark.is_empty() { row.push("(lists no nutrients, so none are counted)") }
     rows.push(row)
   }
 
-  unicode.format_table(rows, [:left, :right])
+  unicode.format_table(rows, [:left, :right, if weigh { :right } else { :left }])
+}
+
+// Rounding up could have her pour more than the marks, and cross a ceiling.
+fn weight_text(marks: Nat, part: Part) -> Text {
+  if marks.is_zero() { return "0.0 g" }
+  mark_weight = part.mark_weight else return "no density"
+  tenths = Ratio.whole(marks).times(mark_weight).over(Ratio(100)).floor()
+  if tenths.is_zero() { "<0.1 g" } else { "{numeral.with_point(tenths, 1)} g" }
 }
 
 fn how_to_draw(marks: Nat, syringe: Syringe) -> Text? {

@@ -454,3 +454,38 @@ test "a plan's lines are accepted, give its figures and leave nothing OVER" (
   expect figures_in(printed, 1) == figures_in(planned, if logged.is_empty() { 1 } else { 2 })
   expect not printed.contains("OVER")
 }
+
+test "a part with no density gets no weight, and the others still do" {
+  text = setup.replace("bottle Kelp\n", "bottle Kelp\n  density 1.05 g/mL\n") + "water 5 L"
+  expect status(Notebook.read(text), none, weigh: true) == """
+    The tank holds 5 L.
+
+    Nutrient   Now  After dose  Ceiling  (ppm)
+    N         0.00       99.70   150.00
+
+    Next dose: the usual mix for 5 L of water.
+
+    Grow  10 marks  no density  (1 full syringe)
+    Iron   0 marks       0.0 g  (too little for this syringe)
+    Kelp   5 marks       5.2 g  (lists no nutrients, so none are counted)
+
+    Once it's in the tank, add this to the log:
+    dose 10 mL Grow
+    dose 5 mL Kelp
+
+    """
+}
+
+test "a weight is exact at the edge of a tenth, and in grams however large" {
+  (liters, density, cells) = each(
+    ("1", "0.99999999999999999999", "1 mark  <0.1 g"),
+    ("1", "1", "1 mark  0.1 g"),
+    ("3", "1/3", "3 marks  0.1 g"),
+    ("10", "0.99999999999999999999", "10 marks  0.9 g"),
+    ("20000", "1.15", "20000 marks  2300.0 g"),
+    ("100000000000000000001", "1", "100000000000000000001 marks  10000000000000000000.1 g"),
+  )
+  text = "syringe 10 mL marked every 0.1 mL\nbottle A\n density {density} g/mL\n N 1 g/L\n"
+    + "mix\n 0.1 mL/L A\nwater {liters} L"
+  expect status(Notebook.read(text), none, weigh: true).contains("\nA  {cells}")
+}

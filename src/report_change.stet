@@ -5,13 +5,13 @@ const change_title = "After change"
 const change_log_heading = "Once it's done, add this to the log:\n"
 
 // Returns the concentrations and a water change, whose dose is for `water` liters if that's given.
-pub fn change(notebook: Notebook, gauge: Gauge, water: Ratio?) -> Text {
+pub fn change(notebook: Notebook, gauge: Gauge, water: Ratio?, weigh: Bool = false) -> Text {
   // The plan that's reported is the one that was chosen, with the ordinary dose for its tank.
   claim if plan.choose(notebook, gauge, water) is some(chosen) {
     if notebook.mix is some(mix) {
       next = dose.next_for(mix, chosen.refilled, notebook.ceilings, water)
       if next.marks.get(mix.main_part()) is some(marks) and marks.value() > 0 {
-        result == plan_with_dose(notebook, chosen, mix, next)
+        result == plan_with_dose(notebook, chosen, mix, next, weigh)
       } else {
         result == plan_without_dose(notebook, chosen, why_none(mix, next))
       }
@@ -35,7 +35,7 @@ pub fn change(notebook: Notebook, gauge: Gauge, water: Ratio?) -> Text {
   mix = notebook.mix else return plan_without_dose(notebook, chosen, no_mix)
   next = dose.next_for(mix, chosen.refilled, notebook.ceilings, water)
   if next.is_worth_giving(mix) {
-    plan_with_dose(notebook, chosen, mix, next)
+    plan_with_dose(notebook, chosen, mix, next, weigh)
   } else {
     plan_without_dose(notebook, chosen, why_none(mix, next))
   }
@@ -76,7 +76,7 @@ fn plan_without_dose(notebook: Notebook, chosen: Plan, reason: Str) -> Text {
   ].join("\n")
 }
 
-fn plan_with_dose(notebook: Notebook, chosen: Plan, mix: Mix, next: Dose) -> Text {
+fn plan_with_dose(notebook: Notebook, chosen: Plan, mix: Mix, next: Dose, weigh: Bool) -> Text {
   require next.marks.size == mix.parts.size
 
   // The "After change" column, the steps and the lines to log are all of the same plan and dose.
@@ -86,7 +86,7 @@ fn plan_with_dose(notebook: Notebook, chosen: Plan, mix: Mix, next: Dose) -> Tex
       + water_steps(notebook.tank, chosen)
       + summary(next)
       + "\n"
-      + measures(mix, next)
+      + measures(mix, next, weigh)
       + "\n"
       + change_log_heading
       + water_lines(chosen)
@@ -95,7 +95,7 @@ fn plan_with_dose(notebook: Notebook, chosen: Plan, mix: Mix, next: Dose) -> Tex
   [
     concentrations(notebook, next.tank_after, change_title),
     water_steps(notebook.tank, chosen) + summary(next),
-    measures(mix, next),
+    measures(mix, next, weigh),
     change_log_heading + water_lines(chosen) + log_lines(mix, next),
   ].join("\n")
 }
