@@ -56,8 +56,8 @@ type Model { ceilings: [F64; 2], text: Text, level: Int = 0, mg: [F64; 2] = [0.0
 
 fn Model.liters(self) -> F64 { F64(@level) / F64(marks_per_liter) }
 
-fn Model.printed(self, water: Liters?) -> Text {
-  report.status(Notebook.read(@text), water.map(liters => Ratio(u64(liters))))
+fn Model.printed(self, water: Liters?, weigh: Bool = false) -> Text {
+  report.status(Notebook.read(@text), water.map(liters => Ratio(u64(liters))), weigh)
 }
 
 fn Model.apply(edit self, step: Step) {
@@ -124,6 +124,7 @@ fn Model.liters_to_feed(self, water: Liters?) -> F64 {
 
 fn Model.follow_advice(edit self, water: Liters?) {
   printed = @printed(water)
+  compare_weighed(printed, @printed(water, weigh: true))
   liters = @liters_to_feed(water)
   for product, name in ["Grow", "Stock"] {
     marks = figure(printed, name)
@@ -180,7 +181,9 @@ fn named_ceiling(printed: Str) -> Str? {
 fn Model.follow_plan(edit self, water: Liters?) {
   notebook = Notebook.read(@text)
   gauge = notebook.gauge else panic("the supplies have a tank")
-  printed = report.change(notebook, gauge, water.map(liters => Ratio(u64(liters))))
+  to_feed = water.map(liters => Ratio(u64(liters)))
+  printed = report.change(notebook, gauge, to_feed)
+  compare_weighed(printed, report.change(notebook, gauge, to_feed, weigh: true))
   @compare_concentrations(printed, 1)
   expect printed.count("OVER") == @printed(water).count("OVER")
 
@@ -220,6 +223,26 @@ fn Model.compare_concentrations(self, printed: Str, column: Size) {
   for nutrient, symbol in ["N", "K"] {
     expect (figure(printed, symbol, column) - @mg[nutrient] / @liters()).abs() <= 0.005 + slack
   }
+}
+
+// Each part's row gains a weight after its marks, and every other line is the same.
+fn compare_weighed(printed: Str, weighed: Str) {
+  (plain_lines, weighed_lines) = (printed.lines(), weighed.lines())
+  expect weighed_lines.size == plain_lines.size
+  for at, line in plain_lines {
+    if line.words().list() is [name, marks, noun, ..] and (name == "Grow" or name == "Stock") {
+      count = marks.to_int() else panic("marks are a whole number")
+      row = "{name} {marks} {noun} {weight_of(name, count)}{line.cut_text(noun).1 else ""}"
+      expect weighed_lines[at].words().list() == row.words().list()
+    } else {
+      expect weighed_lines[at] == line
+    }
+  }
+}
+
+// A mark of Grow weighs 0.3 g, and Stock has no density.
+fn weight_of(name: Str, marks: Int) -> Text {
+  if name == "Stock" and marks > 0 { "no density" } else { "{3 * marks / 10}.{3 * marks % 10} g" }
 }
 
 // Returns a number from the row with this title. A row is left out when it would be all zeros.

@@ -33,6 +33,13 @@ END
 expect_exit 0 "$PROGRAM" tank
 expect_text out 'Grow  208 marks  (10 full syringes and 8 marks)'
 
+# Grow can only be weighed once it has a density. 104 mL at 1.13 g/mL is 117.52 g.
+expect_exit 0 "$PROGRAM" tank --weigh
+expect_text out 'Grow  208 marks  no density  (10 full syringes and 8 marks)'
+awk '{ print } $0 == "bottle Grow" { print "  density 1.13 g/mL" }' tank > dense
+expect_exit 0 "$PROGRAM" dense --weigh
+expect_text out 'Grow  208 marks  117.5 g  (10 full syringes and 8 marks)'
+
 # Once that's logged, the tank needs no more.
 grep '^dose ' out >> tank
 expect_exit 0 "$PROGRAM" - < tank
@@ -86,3 +93,4 @@ expect_text err 'no such file or folder'
 
 expect_exit 0 "$PROGRAM" --help
 expect_text out usage
+expect_text out --weigh
