@@ -74,6 +74,16 @@ fn Part.of(product: Product, rate: Amount, syringe: Syringe) -> Part {
     result.marks_per_liter.exact().times(mark.size.exact()).equals(product.size_of(rate, :volume))
   }
 
+  // A mark has a weight just when its product has a density, and by that density.
+  claim if succeeds {
+    if product.density is some(density) {
+      result.mark_weight is some(weight)
+        and weight.exact() == syringe.liters_per_mark.exact().times(density.exact())
+    } else {
+      result.mark_weight is none
+    }
+  }
+
   claim fails
     == (product.lacks_density_for(mark) or (rate.measure is :weight and product.density is none))
 

@@ -35,6 +35,12 @@ pub fn status(notebook: Notebook, water: Ratio?, weigh: Bool = false) -> Text {
     with_dose never called and any reason: Text { result == without_dose(notebook, reason) }
   }
 
+  // It's the same dose with or without `weigh`.
+  claim if notebook.mix is some(mix) and not notebook.tank.liters.is_zero() {
+    next = dose.next_for(mix, notebook.tank, notebook.ceilings, water)
+    result == with_dose(notebook, mix, next, weigh)
+  }
+
   tank = notebook.tank
   mix = notebook.mix else return without_dose(notebook, no_mix)
   if tank.liters.is_zero() { return without_dose(notebook, "add water first") }
@@ -166,6 +172,21 @@ spec fn shows_marks(row: [Text], name: Str, marks: Nat) -> Bool {
   row.size >= 2 and row[0] == name and row[1] == with_noun(marks.value(), "mark")
 }
 
+// True if the cell has what the marks weigh, rounded down to a tenth of a gram, which is 100 mg.
+// So it's never more than the marks that the ceilings allowed, and only 0 marks weigh nothing.
+spec fn shows_weight(cell: [u8], marks: Nat, part: Part) -> Bool {
+  if marks.value() == 0 { return cell == "0.0 g" }
+  mark_weight = part.mark_weight else return cell == "no density"
+  milligrams = Exact.whole(marks.value()).times(mark_weight.exact())
+  if not Exact.whole(100).at_most(milligrams) { return cell == "<0.1 g" }
+
+  cell.strip_suffix(" g") is some(number)
+    and numeral.value(number) is some(grams)
+    and grams.bottom == 10
+    and Exact.whole(100 * grams.top).at_most(milligrams)
+    and not Exact.whole(100 * (grams.top + 1)).at_most(milligrams)
+}
+
 // From one full syringe up, she draws by these words and not by the total.
 spec fn shows_syringes(row: [Text], marks: Nat, syringe: Syringe, weigh: Bool) -> Bool {
   column = if weigh { 3 } else { 2 }
@@ -186,11 +207,15 @@ spec fn with_noun(count: Int, noun: [u8]) -> [u8] {
 fn measures(mix: Mix, next: Dose, weigh: Bool) -> Text {
   require next.marks.size == mix.parts.size
 
-  // Each part has a row, with its name, its own marks and the same marks in full syringes.
+  // Each part has a row, with its name, its own marks and the same marks in full syringes. If she
+  // asked for weights, the weight of those marks is beside them.
   claim any unicode.format_table(rows, _) returned laid_out {
     result == laid_out and rows.size == mix.parts.size and every at, row in rows {
       shows_marks(row, mix.parts[at].name, next.marks[at])
         and shows_syringes(row, next.marks[at], mix.syringe, weigh)
+        and if weigh {
+          row.size >= 3 and shows_weight(row[2], next.marks[at], mix.parts[at])
+        }
     }
   }
 
@@ -200,6 +225,9 @@ fn measures(mix: Mix, next: Dose, weigh: Bool) -> Text {
     invariant every done in 0..at {
       shows_marks(rows[done], mix.parts[done].name, next.marks[done])
         and shows_syringes(rows[done], next.marks[done], mix.syringe, weigh)
+        and if weigh {
+          rows[done].size >= 3 and shows_weight(rows[done][2], next.marks[done], mix.parts[done])
+        }
     }
 
     marks = next.marks[at]
@@ -215,6 +243,8 @@ fn measures(mix: Mix, next: Dose, weigh: Bool) -> Text {
 
 // Rounding up could have her pour more than the marks, and cross a ceiling.
 fn weight_text(marks: Nat, part: Part) -> Text {
+  claim shows_weight(result, marks, part)
+
   if marks.is_zero() { return "0.0 g" }
   mark_weight = part.mark_weight else return "no density"
   tenths = Ratio.whole(marks).times(mark_weight).over(Ratio(100)).floor()
