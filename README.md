@@ -94,6 +94,26 @@ has dried out, and needs water before a drain can remove anything.
 
 **Only ceilings call for a drain, so a nutrient that has none can stay high.**
 
+## Weighing a dose
+To pour each part into a cup on a scale, add `--weigh`. Each part's row then also shows what its
+marks weigh. It works with `--for` and `--change`, and changes nothing else in the report.
+
+**A part can only be weighed if it has a `density` line of its own.** For a concentrate, weigh a
+measured volume and add that to its recipe. These are the sample notebook's rows, with
+`density 112 g per 100 mL` added to Part A and none to Part B:
+
+    out/lettuce example.txt --weigh
+
+```
+Part A   266 marks      59.5 g  (5 full syringes and 16 marks)
+Part B   266 marks  no density  (5 full syringes and 16 marks)
+Cal-Mag   34 marks       7.8 g
+```
+
+A weight is in grams, rounded down to a tenth. 0 marks show as `0.0 g`, and marks that weigh less
+than a tenth of a gram as `<0.1 g`. The lines to log are still the marks in mL, so they can count up
+to a tenth of a gram more of each part than you weighed out.
+
 ## The notebook
 Start from a copy of [example.txt](example.txt). Define each thing above the line that uses it.
 A comment starts with `# `, and upper and lower case are the same.
@@ -113,7 +133,7 @@ A comment starts with `# `, and upper and lower case are the same.
 | `N 4%` or `N 4% w/w` | By weight |
 | `N 4% w/v` or `N 40 g/L` | By volume |
 | `N 50 ppm at 1 tsp/gal` | What a rate supplies to water |
-| `density 1.15 g/mL` or `density 6 g/tsp` | Needed to measure by volume what's labeled by weight, or the reverse |
+| `density 1.15 g/mL` or `density 6 g/tsp` | Needed to measure by volume what's labeled by weight, or the reverse, and for `--weigh` |
 
 | Log line, which may start with a date such as `2027-01-07` | Meaning |
 |-|-|
@@ -150,6 +170,7 @@ amounts, ceilings and events that were read from its lines, and reading those is
 | The log | The tank starts empty, and is changed only by the events that were read, each once and in order. Water and evaporation change the level as written, and no nutrient. No `water to` lowers the level by more than half. A drain takes the same share of every nutrient as of the water. A dose adds just what it holds. Applying an event fails just when it takes more than the tank has, lowers it to a higher level, tops it up to less than half of its level, or lacks a density. | Splitting the text into lines and comments, telling what a line says, dates, and naming the line of a mistake. |
 | The report | It's only printed for a notebook that was read with no mistake. The tank behind "After dose" is the present one plus the marks shown. Each nutrient that's in either tank or has a ceiling gets a row, with its figures rounded to two places or shown as `<0.01`, and `OVER` just when it's over now. Each part's row has its own marks, its full syringes and odd marks come to the same, and its line to log has exactly those marks in mL. | The tank's level as printed, the column titles, the layout, the reason for no dose, the other sentences, that the mix and syringe in use are the ones that were read, exit codes, and that a line to log reads back as the same dose. |
 | A plan | It's the first of the choices above that works, so no higher mark under the fill level does, and nor does leaving the drain out. There's none only if no choice works, and then the tank is dry or a ceiling cuts the dose in fresh water. Its drain and water change the tank by the log's own rules, and their lines to log have the exact levels. The tank behind "After change" is what those and the marks shown leave, and has nothing over its ceiling. The dose keeps the rules above. The fill level is just what the `tank` entry's amounts say. | That the lines read back as the same events, so that "Now" then shows the figures that "After change" did. The sentences and their figures, which `tank` entries are refused, that the one in use is the one that was read, and that it changes no report without `--change`. |
+| Weights | A mark weighs its volume times its product's density, and has no weight if there's none. With `--weigh`, each part's row has the weight of its own marks, rounded down to a tenth of a gram, or `0.0 g`, `<0.1 g` or `no density` just when the rules above say. The marks, the plan and the lines to log are the same with or without it. | Reading a density, lining up the column, that there's no such column without `--weigh`, and that the reason for no dose is the same either way. |
 | Numbers | A decimal or a fraction is read as exactly its value, and one that's written in full loses nothing. | Finding where a number ends in a line. |
 
 One test compares the printed figures with a separate model on generated logs, and each plan with
