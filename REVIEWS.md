@@ -1,0 +1,74 @@
+# Reviews
+
+## 2027-01-07, at cba9431
+One bug, in `--change`. No dose crossed a ceiling, and no weight was wrong for its density.
+
+### What was tried
+- The 24 given cases, which all match.
+- 4,000 generated notebooks against a separate exact model of README.md's rules, with and without
+  `--for`, `--change` and `--weigh`. The figures, marks, weights and choices to drain all agreed.
+  Each report's lines were then logged and the tool was run again, which is how the bug showed.
+- 8,000 damaged notebooks, some cut short or with a line repeated. Also odd characters in names, a
+  notebook given twice, a report fed back in, dry and overfull tanks, and wrong options. None
+  crashed it, and every odd name that was accepted read back from its line to log.
+- Ten years of daily drains, with 14 nutrients and 1,000 marks: under 3 s with `--change --weigh`.
+
+### Bug: `--change` drains a fresh batch, for a ceiling that stops no dose
+The two doses here are the ones that the tool suggests for the 15 L of water.
+
+```
+tank 15 L marked every 1 L
+syringe 10 mL marked every 1 mL
+ceiling Ca 80 ppm
+bottle Grow
+  N 120 g/L
+bottle Boost
+  Ca 20 g/L
+mix
+  1 tsp/gal Grow
+  4 mL/L Boost
+water 15 L
+dose 19 mL Grow
+dose 60 mL Boost
+```
+
+**The right answer** is `No dose: Grow comes to less than one mark.`, and with `--change`, also
+`No drain is needed.` Nothing is `OVER`, and the ceiling stops nothing: with the `ceiling` line
+deleted there's still no dose, and the tool prints just those lines. NOTES.md says that there's no
+dose until the main part comes to a whole mark, that a ceiling is only said to cut a dose if it
+takes a mark off it, and that a plan never drains more than is needed.
+
+**What it did.** An ordinary run says `No dose: the Ca ceiling leaves too little room.` `--change`
+says `Drain 4.08 L, down to the 11 L mark.`, and then to refill and dose. That throws out a quarter
+of the batch to take N from 151.20 to 150.67, and leave Ca at 79.58. Once that's logged, it asks for
+another drain. It did so for all 30 plans that were followed in a row, which drained 161 L. At no
+point was anything `OVER`, or a dose due without the ceiling.
+
+It's uncommon. About 2,500 generated plans had a dose, and 12 of them led to such a tank. In one, the
+next plan drained the tank and then gave no dose.
+
+### For the owner to decide
+These follow the written rules or limits, but could hurt a grower. They use the sample notebook.
+
+1. **Should a level far above the fill level be questioned?** `water to 400 L`, typed for 40 L, gets
+   9,266 marks each of Part A and Part B with no warning, though the `tank` entry says 40 L. In the
+   real tank that's 1,417 ppm of N. Likewise `evaporate to 4 L`, `drain 3 L` and `water to 40 L` after
+   a fresh batch get 747 marks, the overdose for which `water to 4 L` is now refused.
+2. **Should a liquid's density have a narrower range, now that `--weigh` has her pour by it?**
+   `density 1120 g per 100 mL` on Part A shows 595.8 g for 59.5 g. Pouring that gives 599 ppm of K
+   against a ceiling of 220, while the report says 178.03. `density 112 g/L` is accepted too, and
+   shows 5.9 g, though the recipe puts 180 g of powder in that liter.
+3. **Should a part that keeps coming to 0 marks be made up later?** Take Fe off the blend, and give it
+   as 0.04 mL/L of a bottle with `Fe 5%` and `density 1.2 g/mL`. After a fresh batch and 30 rounds of
+   `drain 4 L`, `water to 40 L` and the suggested dose, Fe has fallen from 2.37 to 0.10 ppm.
+4. **Should a plan leave a tank that needs no second plan?** With `4 mL/L Part B` in the mix and
+   `dose 104 mL Part A` added, the plan drains 1.1 L. Once that's logged, `--change` drains 1 L more.
+   Unlike in the bug, the K ceiling does stop a dose here, but of just one mark each of A and B.
+5. **Should a nutrient that's far above a fresh batch be marked, even with no ceiling?** A fresh batch
+   and `dose 200 g Epsom salt` has 523 ppm of Mg for the usual 38, and gets `No drain is needed.`
+6. **Should a very small weight say to use the syringe?** With 0.01 mL marks and `--for 0.25L`, Cal-Mag
+   shows 0.1 g, and its line to log counts 0.184 g.
+
+Already settled by the owner, and still so: a weighed liquid with no density adds no volume. 1 kg of
+one with `N 0.2%` in 10 L, then `drain 9 L` and `water to 10 L`, shows 20.00 ppm, and 36.36 with a
+density of 1 g/mL.
