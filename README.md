@@ -157,23 +157,78 @@ gal. Weights are in mg, g, kg, wt oz and lb. A rate looks like `2 tsp/gal` or `1
 The nutrients are N, P, K, Ca, Mg, S, Fe, Mn, Zn, B, Cu, Mo, Cl, Ni, Si, Na, Co, Se, I, V and Al.
 
 ## What's proved, and what's only tested
-The arithmetic is in exact fractions. The proofs hold for any notebook. They start from the labels,
-amounts, ceilings and events that were read from its lines, and reading those is only tested.
+The arithmetic is in exact fractions. The proofs hold for any notebook, but they start from what was
+read from it. So every rule below relies on these, which are **only tested**:
+- Reading your options and the notebook's lines, with their units, labels, oxide factors, densities,
+  ceilings, names and dates.
+- Stopping at a mistake and naming its line. That includes a line that can't be understood, and one
+  that breaks a limit, such as a label of over 100% or a recipe whose liquids don't fit.
+- That the mix, syringe and `tank` entry in use are the ones that were read.
+- That the tool finishes without a crash, and with the right exit code.
 
-| About | Proved | Only tested |
-|-|-|-|
-| Ceilings | The marks that are printed take no nutrient above any ceiling that was read, and add none of one that's already over. | Reading a ceiling, and turning one on an oxide into its element. |
-| The water to feed | Without `--for`, it's the largest of the total's figure and those for N, P and K. Each of those three is worked out and rounded as above, whatever else the tank holds. | The total's figure. |
-| The dose | Each part gets its usual rate for the same amount of water, rounded down to a whole mark. That's less water than was wanted only when a ceiling changes the marks, and that much of the mix would reach it if the level didn't rise. With a mix and some water, the report has the dose unless its main part comes to no marks. | Which part is the main one. |
-| Products | A logged dose, an ingredient and a mark of the mix each hold just what the label says of that amount. Weight becomes volume, or the reverse, by the product's own density. It has none unless a line of its own gives one, and with none, measuring it the other way from its label is refused. | The sizes of units, turning a label's words and oxide factors into strengths, matching an oxide to its element, the limits on a density and of 100%, and keeping and finding a product by its name. |
-| Concentrates | The volume that a recipe makes holds all that its ingredients did, and nothing else. No line of it is passed over. | That its liquids fit in that volume. |
-| The log | The tank starts empty, and is changed only by the events that were read, each once and in order. Water and evaporation change the level as written, and no nutrient. No `water to` lowers the level by more than half. A drain takes the same share of every nutrient as of the water. A dose adds just what it holds. Applying an event fails just when it takes more than the tank has, lowers it to a higher level, tops it up to less than half of its level, or lacks a density. | Splitting the text into lines and comments, telling what a line says, dates, and naming the line of a mistake. |
-| The report | It's only printed for a notebook that was read with no mistake. The tank behind "After dose" is the present one plus the marks shown. Each nutrient that's in either tank or has a ceiling gets a row, with its figures rounded to two places or shown as `<0.01`, and `OVER` just when it's over now. Each part's row has its own marks, its full syringes and odd marks come to the same, and its line to log has exactly those marks in mL. | The tank's level as printed, the column titles, the layout, the reason for no dose, the other sentences, that the mix and syringe in use are the ones that were read, exit codes, and that a line to log reads back as the same dose. |
-| A plan | It's the first of the choices above that works, so no higher mark under the fill level does, and nor does leaving the drain out. There's none only if no choice works, and then the tank is dry or a ceiling cuts the dose in fresh water. Its drain and water change the tank by the log's own rules, and their lines to log have the exact levels. The tank behind "After change" is what those and the marks shown leave, and has nothing over its ceiling. The dose keeps the rules above. The fill level is just what the `tank` entry's amounts say. | That the lines read back as the same events, so that "Now" then shows the figures that "After change" did. The sentences and their figures, which `tank` entries are refused, that the one in use is the one that was read, and that it changes no report without `--change`. |
-| Weights | A mark weighs its volume times its product's density, and has no weight if there's none. With `--weigh`, each part's row has the weight of its own marks, rounded down to a tenth of a gram, or `0.0 g`, `<0.1 g` or `no density` just when the rules above say. The marks, the plan and the lines to log are the same with or without it. | Reading a density, lining up the column, that there's no such column without `--weigh`, and that the reason for no dose is the same either way. |
-| Numbers | A decimal or a fraction is read as exactly its value, and one that's written in full loses nothing. | Finding where a number ends in a line. |
+### The dose
+Proved:
+- The marks that are printed take no nutrient above its ceiling, and add none of one that's over.
+- Without `--for`, the water to feed is the largest of the amounts for the total, N, P and K. The
+  last three are worked out as described above, whatever else the tank holds.
+- Each part gets its usual rate for the same amount of water, rounded down to a whole mark.
+- Only a ceiling makes the dose feed less water, and only if that changes the marks. It then feeds
+  as much as fits under the ceiling at the tank's present level.
+- With a mix and some water, you get the dose unless the mix's main part comes to 0 marks.
 
+Only tested: the amount of water for the total, and that the main part is the one that supplies the
+most nutrients.
+
+### Products and the log
+Proved:
+- Once a number such as `0.5` or `1/3` is picked out of a line, it's taken at its exact value.
+- Any amount of a product holds just what its label says.
+- Weight becomes volume, or the reverse, only by a `density` line of the product's own. Without one,
+  you can't measure by volume what's labeled by weight, or the reverse.
+- A concentrate holds all that its ingredients did, and nothing else.
+- The tank starts empty. Only the log lines that were read change it, each once and in order.
+- Water and evaporation change the level as written, and add or remove no nutrient. A drain takes
+  the same share of every nutrient as of the water. A dose adds just what it holds.
+- The tank can't lose more water than it has, or be lowered to a higher level, and `water to` can't
+  lower it by more than half. Any other change of level is allowed.
+
+### The report
+Proved:
+- "After dose" is the present tank plus the marks shown.
+- A nutrient gets a row if it's in the tank or the dose, or has a ceiling. Its figures are rounded to
+  two places or shown as `<0.01`, and it's marked `OVER` just when it's over now.
+- Each part's row has its own marks, and its line to log has exactly those marks in mL.
+- From one full syringe up, the syringes and marks in parentheses add up to the row's marks.
+
+Only tested: the tank's level as printed, the layout, the reason for no dose and all other wording,
+and that a line to log reads back as the same dose.
+
+### A water change
+Proved:
+- The plan is the first choice that works, as described above. So no higher mark under the fill
+  level works, and nor does leaving the drain out.
+- You only get `No plan` if no choice works. Then the tank is dry, or a ceiling would cut the dose
+  even in fresh water.
+- "After change" is what the drain, the water and the marks shown leave, and has nothing over its
+  ceiling. The rules for the dose and the log hold for it, and its lines to log have the exact levels.
+
+Only tested: the sentences and their figures, that "Now" matches "After change" once you log the
+plan, and that a `tank` entry changes no report without `--change`.
+
+It isn't proved that a drain does any good. A ceiling can be blamed, and a drain asked for, when
+there would be no dose even without that ceiling. See [REVIEWS.md](REVIEWS.md).
+
+### Weights
+Proved:
+- With `--weigh`, each part's row has the weight of its own marks, by its product's density, rounded
+  down to a tenth of a gram. It shows `0.0 g`, `<0.1 g` or `no density` just as described above.
+- Once the options are read, `--weigh` has no effect on the marks, the plan or the lines to log.
+
+Only tested: lining up the column, that there's no such column without `--weigh`, and that the reason
+for no dose is the same either way.
+
+### Other checks
 One test compares the printed figures with a separate model on generated logs, and each plan with
-what trying drains in the log finds. That cancelling a fraction leaves no remainder, and that the log
-accepts a plan's drain and water, are checked on every call. The proofs are about runs that finish, so
-that the tool doesn't crash is only tested, partly on damaged notebooks.
+what trying drains in the log finds. Another tries damaged notebooks. Two things are checked on
+every call instead of proved: that reducing a fraction leaves no remainder, and that the log accepts
+a plan's drain and water.
