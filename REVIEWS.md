@@ -45,7 +45,7 @@ another drain. It did so for all 30 plans that were followed in a row, which dra
 point was anything `OVER`, or a dose due without the ceiling.
 
 It's uncommon. About 2,500 generated plans had a dose, and 12 of them led to such a tank. In one, the
-next plan drained the tank and then gave no dose.
+next plan drained 0.52 L of 4.02 L and then gave no dose.
 
 ### For the owner to decide
 These follow the written rules or limits, but could hurt a grower. They use the sample notebook.
