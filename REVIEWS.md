@@ -72,3 +72,78 @@ These follow the written rules or limits, but could hurt a grower. They use the 
 Already settled by the owner, and still so: a weighed liquid with no density adds no volume. 1 kg of
 one with `N 0.2%` in 10 L, then `drain 9 L` and `water to 10 L`, shows 20.00 ppm, and 36.36 with a
 density of 1 g/mL.
+
+## 2027-01-07, a second review, at 40046f8
+One more bug, which cuts a dose and drains a tank for nothing. The code hasn't changed since the
+review above, so its bug and questions still stand.
+
+### What was tried
+- One notebook written 2,000 ways, with every name of a unit and form of a label, weights for
+  volumes, and oxides for elements. All gave the same reports with `--change`, `--for` and `--weigh`.
+- 29 odd spaces and signs, each put at every place in the sample notebook's entries. Each was refused
+  or left the report as it was, except that a Unicode space at either end of a name is printed.
+- 12 runs of 100 rounds, each a drain, a top-up and the suggested dose, with fine and coarse syringes.
+  Also ceilings on a part that comes to 0 marks, which is how the bug showed.
+- Links, a folder, an empty file, UTF-16 and Latin-1, a slow pipe, closed input and output, odd file
+  names, repeated options and 5,000-digit numbers. None crashed it.
+- 300,000 log lines (0.4 s), a chain of 79 concentrates that each hold some of the last (0.6 s), and
+  ten years of drains in gallons and doses in teaspoons and grams, with 8 ceilings (5 s to plan).
+
+### Bug: a ceiling cuts a dose that has none of its nutrient, and `--change` drains for it
+The first two doses are the tool's own. The last is one mark of Iron, added by hand after a drain.
+Nothing is ever `OVER`.
+
+```
+tank 40 L marked every 1 L
+syringe 10 mL marked every 1 mL
+ceiling Fe 3.5 ppm
+bottle Grow
+  N 30 g/L
+bottle Iron
+  Fe 60 g/L
+mix
+  5 mL/L Grow
+  0.05 mL/L Iron
+water 40 L
+dose 200 mL Grow
+dose 2 mL Iron
+drain 15 L
+water to 40 L
+dose 1 mL Iron
+```
+
+**The right answer** is 73 marks of Grow and 0 of Iron, and with `--change`, `No drain is needed.`
+That's the whole dose for the 14.6 L that are unfed, as the tool prints once the `ceiling` line is
+deleted. It adds no Fe, which goes from 3.38 to 3.37 ppm. README.md says that a dose "feeds as much
+as fits under the ceiling", and that `--change` gives the least to drain.
+
+**What it did.** It gives 7 marks of Grow and 0 of Iron, and says `The Fe ceiling cuts it down from
+14.6 L.` That leaves N at 99.26 ppm for 148.51. `--change` says `Drain 27 L, down to the 13 L mark.`,
+which is two thirds of a good tank. Yet logging each cut dose and running again gives all 73 marks
+of Grow, in ten runs, with no drain. With `ceiling Fe 3.39 ppm`, still not `OVER`, it says `No dose:
+the Fe ceiling leaves too little room.`
+
+Unlike in the first review's bug, a real dose is due here. It takes a part that comes to 0 marks,
+with its nutrient near the ceiling. It didn't arise in 1,200 rounds with this mix and others like it
+that had only the tool's own doses, and ceilings at or above a fresh batch.
+
+### For the owner to decide
+These follow the written rules or limits, but could hurt a grower. They go on from the list above,
+and all but the first use the sample notebook.
+
+7. **Should two parts that are hard to measure be able to overfeed a third?** Rounding N, P and K to
+   whole marks was meant to stop that. Take 1 mL marks, no ceilings, and a mix of 3 mL/L of `N 50 g/L`,
+   0.25 mL/L of `P 160 g/L` and 0.45 mL/L of `K 250 g/L`. After a fresh 40 L batch, repeat `drain 2 L`,
+   `water to 40 L` and the suggested dose. N climbs from 149 ppm to 185 in 15 rounds and 200 in 45,
+   with no warning and nothing else added. With 0.1 mL marks it stays at 150.
+8. **Should indented lines under a commented-out heading be refused?** They join the entry above, even
+   across a blank line. Put `# bottle Iron` and an indented `Fe 5%` above Part A, and Cal-Mag gets that
+   iron: the Fe ceiling cuts a fresh batch's dose to a tenth. Put `# bottle pH Down` and an indented
+   `density 1.6 g/mL` above `mix`, and `--weigh` shows 320.0 g for 200 mL of Part B. If that's really
+   1.07 g/mL, pouring it gives 199 ppm of N against a ceiling of 180.
+9. **Should the factor for a well-known oxide be questioned if it's far off?** `oxide K2O is 0.08301 K`
+   is accepted. A fresh batch and `dose 10 g Lettuce blend` then shows 25.13 ppm of K. It's really
+   251.33, which is over the ceiling of 220.
+10. **Should `drain all` empty a tank that has dried out?** If she scrubs it out, and logs `evaporate
+    all`, `drain all` and `water 40 L` after a fresh batch, her plain water shows 155.82 ppm of N and
+    gets no dose. The report doesn't say that the drain removed nothing.
