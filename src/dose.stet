@@ -60,12 +60,37 @@ pub spec fn uses_all_room(ceiling: Ceiling, tank: Tank, per_liter: Exact, liters
 }
 
 // True if the marks take no nutrient above its ceiling, and add none of one that's there already.
-// That also has to show in `tank_after`, which is the tank plus those marks.
-pub spec fn Dose.is_safe(self, mix: Mix, tank: Tank, ceilings: [Ceiling]) -> Bool {
-  is_poured(mix, @marks, mix.parts.size, tank, @tank_after) and every ceiling in ceilings {
-    ceiling.allows(tank, supplied(mix, @marks, ceiling.element, mix.parts.size))
-      and ceiling.is_respected(tank, @tank_after)
+pub spec fn fits(mix: Mix, marks: [Nat], tank: Tank, ceilings: [Ceiling]) -> Bool {
+  every ceiling in ceilings {
+    ceiling.allows(tank, supplied(mix, marks, ceiling.element, mix.parts.size))
   }
+}
+
+// True if the ceiling's nutrient is over it already, and the mix supplies that nutrient.
+pub spec fn stops(ceiling: Ceiling, mix: Mix, tank: Tank) -> Bool {
+  not ceiling.holds_in(tank) and not mix.usual(ceiling.element, mix.parts.size).is_zero()
+}
+
+// True if no usual mix that fits, for `wanted` liters or less, has more marks of any part.
+pub spec fn Dose.is_largest(self, mix: Mix, tank: Tank, ceilings: [Ceiling]) -> Bool {
+  every other: [Nat], liters: Exact {
+    if liters.at_most(@wanted.exact())
+        and is_usual_mix(mix, other, liters)
+        and fits(mix, other, tank, ceilings) {
+      is_within(other, @marks)
+    }
+  }
+}
+
+pub spec fn is_within(fewer: [Nat], more: [Nat]) -> Bool {
+  fewer.size == more.size and every at, marks in fewer { marks.value() <= more[at].value() }
+}
+
+// True if the marks fit. That also has to show in `tank_after`, which is the tank plus those marks.
+pub spec fn Dose.is_safe(self, mix: Mix, tank: Tank, ceilings: [Ceiling]) -> Bool {
+  is_poured(mix, @marks, mix.parts.size, tank, @tank_after)
+    and fits(mix, @marks, tank, ceilings)
+    and every ceiling in ceilings { ceiling.is_respected(tank, @tank_after) }
 }
 
 // True if the dose is the usual mix, for less water than was wanted only if a ceiling is reached
@@ -92,6 +117,11 @@ pub fn next_for(mix: Mix, tank: Tank, ceilings: [Ceiling], water: Ratio?) -> Dos
     if ceiling.holds_in(tank) { ceiling.holds_in(result.tank_after) }
   } by {
     ceiling_still_holds(ceiling, tank, result.tank_after, drawn(mix, result.marks, mix.parts.size))
+  }
+
+  // Unless a nutrient of the mix is over its ceiling, she's never given less than would fit.
+  claim if every ceiling in ceilings { not stops(ceiling, mix, tank) } {
+    result.is_largest(mix, tank, ceilings)
   }
 
   suggest(mix, tank, ceilings, water else mix.unfed_liters(tank))
