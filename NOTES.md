@@ -7,7 +7,8 @@
 
 ## Rules that must always hold
 1. A suggested dose never takes a nutrient above my ceiling, and adds none of one that's over it.
-2. A dose is my usual mix in whole syringe marks, and only a ceiling or a part of a mark cuts it.
+2. A dose is my usual mix in whole syringe marks. With nothing `OVER`, it's cut only if its whole
+   marks don't fit under my ceilings, and no further than needed.
 3. Evaporation and top-ups change only the water.
 4. A drain takes the same share of every nutrient as it takes of the water.
 5. Weight is never turned into volume, or back, without that product's own density.
@@ -30,8 +31,6 @@
 - A dose's own volume doesn't count as room under a ceiling, so the ceiling holds whichever part is
   poured first.
 - A ceiling is kept exactly, but shown to two places, so 0.045 ppm appears as 0.05.
-- A ceiling is only said to cut a dose if it takes at least one mark off it.
-- A nutrient that's over its ceiling stops the dose only if the mix supplies it.
 - A ceiling on an oxide is converted to its element, and shown as that.
 - A factor for a plain oxide, such as K2O, has to name that oxide's own element. Any other name,
   such as potash or K2SO4, may have a factor for any one element.

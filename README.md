@@ -41,6 +41,12 @@ amounts of water:
 Other nutrients count only through the total, so one of them can stay short. Restoring a short
 nutrient can take the rest above a fresh batch, so give a ceiling to any that mustn't rise.
 
+A dose is judged by its whole marks. It fits if they take no nutrient above its ceiling at the tank's
+present level, so a part at 0 marks takes no room. If the whole dose doesn't fit, you get the largest
+that does. The report then shows the least water that gives those marks, and names the ceiling that
+the next larger dose would break. A nutrient that's `OVER`, and that the mix supplies, stops the dose,
+and its ceiling is the one named. Where several qualify, the notebook's first is named.
+
 To feed a set amount of water instead, under the same ceilings:
 
     out/lettuce example.txt --for 5L
@@ -172,8 +178,10 @@ Proved:
 - Without `--for`, the water to feed is the largest of the amounts for the total, N, P and K. The
   last three are worked out as described above, whatever else the tank holds.
 - Each part gets its usual rate for the same amount of water, rounded down to a whole mark.
-- Only a ceiling makes the dose feed less water, and only if that changes the marks. It then feeds
-  as much as fits under the ceiling at the tank's present level.
+- Unless a nutrient of the mix is `OVER`, the dose is cut only if its whole marks don't fit, and no
+  larger dose of the usual mix would fit.
+- A cut dose's water is the least that gives its marks. The ceiling that's blamed is the first that's
+  `OVER` and in the mix, or else the first that the next larger dose would break.
 - With a mix and some water, you get the dose unless the mix's main part comes to 0 marks.
 
 Only tested: the amount of water for the total, and that the main part is the one that supplies the

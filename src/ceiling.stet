@@ -44,3 +44,11 @@ pub fn Ceiling.room_in(self, tank: Tank) -> Ratio? {
 
   @ppm.times(tank.liters).minus(tank.nutrients.of(@element))
 }
+
+// A tank that's over the ceiling has room only for none of its element.
+pub fn Ceiling.has_room_for(self, milligrams: Ratio, tank: Tank) -> Bool {
+  claim result == @allows(tank, milligrams.exact())
+
+  milligrams.is_zero()
+    or tank.nutrients.of(@element).plus(milligrams).at_most(@ppm.times(tank.liters))
+}

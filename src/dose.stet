@@ -1,10 +1,10 @@
 // Chooses the next dose.
-part dose_lemmas
+part dose_lemmas, dose_portion
 
 import big { Nat }
 import ./ceiling { Ceiling }
 import ./exact {
-  Exact, equality_chains, order_chains, plus_keeps_order, gain_grows, times_keeps_order,
+  Exact, order_chains, plus_keeps_order, gain_grows, sum_grows, times_keeps_order, whole_is_least,
 }
 import ./mix { Mix }
 import ./nutrients { Element, Nutrients }
@@ -53,12 +53,6 @@ pub spec fn is_usual_mix(mix: Mix, marks: [Nat], liters: Exact) -> Bool {
   }
 }
 
-// True if feeding `liters` of water leaves no room under the ceiling at the tank's present level.
-pub spec fn uses_all_room(ceiling: Ceiling, tank: Tank, per_liter: Exact, liters: Exact) -> Bool {
-  not per_liter.is_zero()
-    and ceiling.capacity(tank).at_most(tank.weight(ceiling.element).plus(per_liter.times(liters)))
-}
-
 // True if the marks take no nutrient above its ceiling, and add none of one that's there already.
 pub spec fn fits(mix: Mix, marks: [Nat], tank: Tank, ceilings: [Ceiling]) -> Bool {
   every ceiling in ceilings {
@@ -69,6 +63,17 @@ pub spec fn fits(mix: Mix, marks: [Nat], tank: Tank, ceilings: [Ceiling]) -> Boo
 // True if the ceiling's nutrient is over it already, and the mix supplies that nutrient.
 pub spec fn stops(ceiling: Ceiling, mix: Mix, tank: Tank) -> Bool {
   not ceiling.holds_in(tank) and not mix.usual(ceiling.element, mix.parts.size).is_zero()
+}
+
+pub spec fn is_stopped(mix: Mix, tank: Tank, ceilings: [Ceiling]) -> Bool {
+  any ceiling in ceilings { stops(ceiling, mix, tank) }
+}
+
+// True if `over` is the first of the ceilings that stops the dose.
+pub spec fn stops_first(over: Ceiling, mix: Mix, tank: Tank, ceilings: [Ceiling]) -> Bool {
+  any at, ceiling in ceilings {
+    ceiling == over and stops(over, mix, tank) and not is_stopped(mix, tank, ceilings[..at])
+  }
 }
 
 // True if no usual mix that fits, for `wanted` liters or less, has more marks of any part.
@@ -93,19 +98,79 @@ pub spec fn Dose.is_safe(self, mix: Mix, tank: Tank, ceilings: [Ceiling]) -> Boo
     and every ceiling in ceilings { ceiling.is_respected(tank, @tank_after) }
 }
 
-// True if the dose is the usual mix, for less water than was wanted only if a ceiling is reached
-// and that changes the marks.
+// True if no less water than `liters` gets these marks.
+pub spec fn is_least_water(mix: Mix, marks: [Nat], liters: Exact) -> Bool {
+  every other: Exact {
+    if is_usual_mix(mix, marks, other) { liters.at_most(other) }
+  }
+}
+
+// True if `larger` is the smallest usual mix that has more than these marks.
+pub spec fn is_next_larger(mix: Mix, marks: [Nat], larger: [Nat]) -> Bool {
+  not is_within(larger, marks)
+    and (any liters: Exact { is_usual_mix(mix, larger, liters) })
+    and every other: [Nat], liters: Exact {
+      if is_usual_mix(mix, other, liters) { is_within(other, marks) or is_within(larger, other) }
+    }
+}
+
+// True if `limit` is the first of the ceilings that these marks would break.
+pub spec fn breaks_first(
+  mix: Mix,
+  marks: [Nat],
+  tank: Tank,
+  ceilings: [Ceiling],
+  limit: Ceiling,
+) -> Bool {
+  any at, ceiling in ceilings {
+    ceiling == limit
+      and not limit.allows(tank, supplied(mix, marks, limit.element, mix.parts.size))
+      and fits(mix, marks, tank, ceilings[..at])
+  }
+}
+
+// True if `limit` is the first ceiling that the next larger dose than these marks would break.
+pub spec fn is_cut_by(
+  limit: Ceiling,
+  mix: Mix,
+  marks: [Nat],
+  tank: Tank,
+  ceilings: [Ceiling],
+) -> Bool {
+  any larger: [Nat] {
+    is_next_larger(mix, marks, larger) and breaks_first(mix, larger, tank, ceilings, limit)
+  }
+}
+
+// True if the portion, which gets these marks, is all the water that was wanted, or else names the
+// ceiling that stops it or keeps it from being any larger.
+pub spec fn Portion.is_explained(
+  self,
+  mix: Mix,
+  marks: [Nat],
+  tank: Tank,
+  ceilings: [Ceiling],
+  wanted: Ratio,
+) -> Bool {
+  if wanted.exact().is_zero() { return @limit is none }
+  if is_stopped(mix, tank, ceilings) {
+    return @liters.exact().is_zero()
+      and @limit is some(over)
+      and stops_first(over, mix, tank, ceilings)
+  }
+
+  limit = @limit else return @liters == wanted
+  not is_usual_mix(mix, marks, wanted.exact())
+    and is_least_water(mix, marks, @liters.exact())
+    and is_cut_by(limit, mix, marks, tank, ceilings)
+}
+
+// True if the dose is the usual mix, for less water than was wanted only as a ceiling explains.
 pub spec fn Dose.is_enough(self, mix: Mix, tank: Tank, ceilings: [Ceiling], wanted: Ratio) -> Bool {
   liters = @portion.liters.exact()
   is_usual_mix(mix, @marks, liters)
     and liters.at_most(wanted.exact())
-    and if @portion.limit is some(limit) {
-      ceilings.has(limit)
-        and uses_all_room(limit, tank, mix.usual(limit.element, mix.parts.size), liters)
-        and not is_usual_mix(mix, @marks, wanted.exact())
-    } else {
-      @portion.liters == wanted
-    }
+    and @portion.is_explained(mix, @marks, tank, ceilings, wanted)
 }
 
 // Returns the dose for what's unfed in the tank, or for `water` liters if that's given.
@@ -113,6 +178,7 @@ pub fn next_for(mix: Mix, tank: Tank, ceilings: [Ceiling], water: Ratio?) -> Dos
   claim result.wanted == (water else mix.unfed_liters(tank))
   claim result.is_safe(mix, tank, ceilings)
   claim result.is_enough(mix, tank, ceilings, result.wanted)
+  claim (result.portion.limit is not none) == is_limited(mix, tank, ceilings, result.wanted)
   claim every ceiling in ceilings {
     if ceiling.holds_in(tank) { ceiling.holds_in(result.tank_after) }
   } by {
@@ -120,8 +186,8 @@ pub fn next_for(mix: Mix, tank: Tank, ceilings: [Ceiling], water: Ratio?) -> Dos
   }
 
   // Unless a nutrient of the mix is over its ceiling, she's never given less than would fit.
-  claim if every ceiling in ceilings { not stops(ceiling, mix, tank) } {
-    result.is_largest(mix, tank, ceilings)
+  claim if not is_stopped(mix, tank, ceilings) { result.is_largest(mix, tank, ceilings) } by {
+    nothing_larger_fits(result, mix, tank, ceilings)
   }
 
   suggest(mix, tank, ceilings, water else mix.unfed_liters(tank))
@@ -135,17 +201,10 @@ fn suggest(mix: Mix, tank: Tank, ceilings: [Ceiling], wanted: Ratio) -> Dose {
   claim result.wanted == wanted
   claim result.is_safe(mix, tank, ceilings)
   claim result.is_enough(mix, tank, ceilings, wanted)
+  claim (result.portion.limit is not none) == is_limited(mix, tank, ceilings, wanted)
 
   portion = largest_portion(mix, tank, ceilings, wanted)
-
-  // Rounding to the nearest mark could cross a ceiling.
-  marks = mix.parts.map(part => part.marks_per_liter.times(portion.liters).floor())
-  prove every ceiling in ceilings {
-    ceiling.allows(tank, supplied(mix, marks, ceiling.element, mix.parts.size))
-  } by {
-    rounded_dose_is_allowed(ceiling, tank, mix, marks, portion.liters.exact())
-  }
-
+  marks = marks_for(mix, portion.liters)
   tank_after = poured(mix, marks, tank)
   prove every ceiling in ceilings { ceiling.is_respected(tank, tank_after) } by {
     allowed_dose_respects_ceiling(
@@ -157,84 +216,7 @@ fn suggest(mix: Mix, tank: Tank, ceilings: [Ceiling], wanted: Ratio) -> Dose {
     )
   }
 
-  // A ceiling that falls within the last mark of each part has cut nothing.
-  if is_full_dose(mix, marks, wanted) {
-    return Dose { wanted, portion: Portion { liters: wanted, limit: none }, marks, tank_after }
-  }
-
   Dose { wanted, portion, marks, tank_after }
-}
-
-fn is_full_dose(mix: Mix, marks: [Nat], liters: Ratio) -> Bool {
-  require marks.size == mix.parts.size
-  claim result == is_usual_mix(mix, marks, liters.exact())
-
-  for at, part in mix.parts {
-    if marks[at].compare(part.marks_per_liter.times(liters).floor()) != 0 { return false }
-  }
-
-  true
-}
-
-fn largest_portion(mix: Mix, tank: Tank, ceilings: [Ceiling], wanted: Ratio) -> Portion {
-  claim every ceiling in ceilings { may_feed(ceiling, tank, mix, result.liters.exact()) }
-  claim result.liters.exact().at_most(wanted.exact())
-  claim if result.limit is some(limit) {
-    ceilings.has(limit)
-      and uses_all_room(
-        limit,
-        tank,
-        mix.usual(limit.element, mix.parts.size),
-        result.liters.exact(),
-      )
-  } else {
-    result.liters == wanted
-  }
-
-  var portion = Portion { liters: wanted, limit: none }
-  for at, ceiling in ceilings {
-    invariant every done in 0..at { may_feed(ceilings[done], tank, mix, portion.liters.exact()) }
-
-    liters = most_liters(ceiling, tank, mix) else continue
-
-    if portion.liters.at_most(liters) {
-      proof may_feed_less(ceiling, tank, mix, portion.liters.exact(), liters.exact())
-    } else {
-      proof order_chains(liters.exact(), portion.liters.exact(), wanted.exact())
-
-      portion = Portion { liters, limit: ceiling }
-    }
-  }
-
-  portion
-}
-
-// Returns the most water that the ceiling lets the mix feed, or none if the mix lacks its element.
-// The room is measured at the tank's present level, without counting on the dose's own volume to
-// dilute it. So the ceiling also holds between one part and the next, in any order.
-fn most_liters(ceiling: Ceiling, tank: Tank, mix: Mix) -> Ratio? {
-  spec usual = mix.usual(ceiling.element, mix.parts.size)
-  claim (result is none) == usual.is_zero()
-  claim if result is some(liters) {
-    may_feed(ceiling, tank, mix, liters.exact())
-      and uses_all_room(ceiling, tank, usual, liters.exact())
-  }
-
-  nutrients = mix.per_liter()
-  per_liter = nutrients.of(ceiling.element)
-  prove per_liter.exact().equals(usual)
-  if per_liter.is_zero() { return none }
-  room = ceiling.room_in(tank) else return Ratio(0)
-  most = room.over(per_liter)
-  proof room_is_filled(
-    tank.weight(ceiling.element),
-    room.exact(),
-    ceiling.capacity(tank),
-    per_liter.exact(),
-    usual,
-    most.exact(),
-  )
-  most
 }
 
 fn poured(mix: Mix, marks: [Nat], tank: Tank) -> Tank {

@@ -32,21 +32,31 @@ test "a dose may reach a ceiling exactly, but not pass it by a hair" {
 }
 
 test "the tightest ceiling cuts every part alike" {
-  expect dose_with("ceiling N 25 ppm\nceiling K 10 ppm") == "10 5 K"
-  expect dose_with("ceiling K 10 ppm\nceiling N 25 ppm") == "10 5 K"
+  // A has no K, so it gets its 11th mark, which falls due before B's 6th.
+  expect dose_with("ceiling N 25 ppm\nceiling K 10 ppm") == "11 5 K"
+  expect dose_with("ceiling K 10 ppm\nceiling N 25 ppm") == "11 5 K"
   expect dose_with("ceiling N 25 ppm\nceiling K 20 ppm") == "20 10 N"
 }
 
 test "what's in the tank takes up room" {
-  expect dose_with("ceiling K 40 ppm\ndose 15 mL B\nwater to 10 L") == "10 5 K"
+  expect dose_with("ceiling K 40 ppm\ndose 15 mL B\nwater to 10 L") == "11 5 K"
 }
 
 test "there's no dose when there's no room" {
-  expect dose_with("ceiling K 0 ppm") == "0 0 K"
+  expect dose_with("ceiling N 0 ppm") == "0 0 N"
   expect dose_with("ceiling K 40 ppm\ndose 20 mL B\nevaporate 5 L") == "0 0 K"
-  expect dose_with("ceiling K 40 ppm\ndrain all") == "0 0 K"
+  expect dose_with("ceiling N 40 ppm\ndrain all") == "0 0 N"
 }
 
 test "a nutrient that the mix lacks doesn't stop it" {
   expect dose_with("ceiling Na 50 ppm\ndose 10 g Salt") == "40 20 -"
+}
+
+test "a nutrient at its ceiling only stops the marks that have it" {
+  expect dose_with(each("ceiling K 0 ppm", "ceiling K 40 ppm\ndrain all")) == "1 0 K"
+}
+
+test "of two ceilings that the next larger dose would break, the first is named" {
+  expect dose_with("ceiling N 14 ppm\nceiling K 10 ppm") == "11 5 N"
+  expect dose_with("ceiling K 10 ppm\nceiling N 14 ppm") == "11 5 K"
 }

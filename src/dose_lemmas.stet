@@ -1,25 +1,5 @@
-// Why a dose stays under the ceilings: the unrounded mix does, and any less of it does too.
+// Why a dose stays under the ceilings, and why no larger one does.
 part of dose
-
-spec fn may_feed(ceiling: Ceiling, tank: Tank, mix: Mix, liters: Exact) -> Bool {
-  ceiling.allows(tank, mix.usual(ceiling.element, mix.parts.size).times(liters))
-}
-
-proof fn room_is_filled(
-  held: Exact,
-  room: Exact,
-  capacity: Exact,
-  per_liter: Exact,
-  usual: Exact,
-  liters: Exact,
-) {
-  require room.plus(held).equals(capacity),
-    per_liter.equals(usual),
-    liters.times(per_liter).equals(room)
-  claim held.plus(usual.times(liters)).equals(capacity)
-
-  equality_chains(usual.times(liters), per_liter.times(liters), room)
-}
 
 proof fn less_is_allowed(ceiling: Ceiling, tank: Tank, less: Exact, more: Exact) {
   require less.at_most(more), ceiling.allows(tank, more)
@@ -29,77 +9,181 @@ proof fn less_is_allowed(ceiling: Ceiling, tank: Tank, less: Exact, more: Exact)
   if not more.is_zero() { plus_keeps_order(held, held, less, more) }
 }
 
-proof fn may_feed_less(ceiling: Ceiling, tank: Tank, mix: Mix, less: Exact, more: Exact) {
-  require less.at_most(more), may_feed(ceiling, tank, mix, more)
-  claim may_feed(ceiling, tank, mix, less)
+proof fn same_is_allowed(ceiling: Ceiling, tank: Tank, a: Exact, b: Exact) {
+  require a.equals(b)
+  claim ceiling.allows(tank, a) == ceiling.allows(tank, b)
 
-  usual = mix.usual(ceiling.element, mix.parts.size)
-  times_keeps_order(less, more, usual)
-  less_is_allowed(ceiling, tank, usual.times(less), usual.times(more))
+  if ceiling.allows(tank, a) { less_is_allowed(ceiling, tank, b, a) }
+  if ceiling.allows(tank, b) { less_is_allowed(ceiling, tank, a, b) }
 }
 
-proof fn rounding_down_supplies_less(
+proof fn no_marks_supply_nothing(mix: Mix, marks: [Nat], element: Element, count: Int) {
+  require every each in marks { each.value() == 0 }
+  claim supplied(mix, marks, element, count).is_zero()
+
+  if count > 0 { no_marks_supply_nothing(mix, marks, element, count - 1) }
+}
+
+proof fn empty_dose_fits(mix: Mix, marks: [Nat], tank: Tank, ceilings: [Ceiling]) {
+  require is_usual_mix(mix, marks, Exact.whole(0))
+  claim fits(mix, marks, tank, ceilings)
+
+  prove every at, _ in mix.parts { marks[at].value() == 0 }
+  prove every element: Element { supplied(mix, marks, element, marks.size).is_zero() } by {
+    no_marks_supply_nothing(mix, marks, element, marks.size)
+  }
+}
+
+proof fn fewer_marks_supply_less(
   mix: Mix,
-  marks: [Nat],
-  liters: Exact,
+  fewer: [Nat],
+  more: [Nat],
   element: Element,
   count: Int,
 ) {
-  require is_usual_mix(mix, marks, liters), 0 <= count <= marks.size
-  claim supplied(mix, marks, element, count).at_most(mix.usual(element, count).times(liters))
+  require is_within(fewer, more), fewer.size == mix.parts.size, 0 <= count <= fewer.size
+  claim supplied(mix, fewer, element, count).at_most(supplied(mix, more, element, count))
 
   if count > 0 {
-    rounding_down_supplies_less(mix, marks, liters, element, count - 1)
-    part = mix.parts[count - 1]
-    one_more_part(
-      supplied(mix, marks, element, count - 1),
-      mix.usual(element, count - 1),
-      part.per_mark.of(element).exact(),
-      Exact.whole(marks[count - 1].value()),
-      part.marks_per_liter.exact(),
-      liters,
+    last = count - 1
+    fewer_marks_supply_less(mix, fewer, more, element, last)
+    per_mark = mix.parts[last].per_mark.of(element).exact()
+    (low, high) = (Exact.whole(fewer[last].value()), Exact.whole(more[last].value()))
+    times_keeps_order(low, high, per_mark)
+    plus_keeps_order(
+      supplied(mix, fewer, element, last),
+      supplied(mix, more, element, last),
+      per_mark.times(low),
+      per_mark.times(high),
     )
   }
 }
 
-proof fn one_more_part(
-  given: Exact,
-  usual: Exact,
-  per_mark: Exact,
-  marks: Exact,
-  rate: Exact,
-  liters: Exact,
-) {
-  require given.at_most(usual.times(liters)), marks.at_most(rate.times(liters))
-  claim given.plus(per_mark.times(marks)).at_most(usual.plus(per_mark.times(rate)).times(liters))
+proof fn fewer_marks_fit(mix: Mix, fewer: [Nat], more: [Nat], tank: Tank, ceilings: [Ceiling]) {
+  require is_within(fewer, more), fewer.size == mix.parts.size, fits(mix, more, tank, ceilings)
+  claim fits(mix, fewer, tank, ceilings)
 
-  due = per_mark.times(rate).times(liters)
-  times_keeps_order(marks, rate.times(liters), per_mark)
-  plus_keeps_order(given, usual.times(liters), per_mark.times(marks), due)
-  order_chains(
-    given.plus(per_mark.times(marks)),
-    usual.times(liters).plus(due),
-    usual.plus(per_mark.times(rate)).times(liters),
-  )
+  count = mix.parts.size
+  prove every ceiling in ceilings {
+    ceiling.allows(tank, supplied(mix, fewer, ceiling.element, count))
+  } by {
+    element = ceiling.element
+    fewer_marks_supply_less(mix, fewer, more, element, count)
+    less_is_allowed(
+      ceiling,
+      tank,
+      supplied(mix, fewer, element, count),
+      supplied(mix, more, element, count),
+    )
+  }
 }
 
-proof fn rounded_dose_is_allowed(
-  ceiling: Ceiling,
-  tank: Tank,
+proof fn less_water_gets_fewer_marks(
   mix: Mix,
+  fewer: [Nat],
+  less: Exact,
   marks: [Nat],
   liters: Exact,
 ) {
-  require is_usual_mix(mix, marks, liters), may_feed(ceiling, tank, mix, liters)
-  claim ceiling.allows(tank, supplied(mix, marks, ceiling.element, mix.parts.size))
+  require is_usual_mix(mix, fewer, less), is_usual_mix(mix, marks, liters), less.at_most(liters)
+  claim is_within(fewer, marks)
 
-  rounding_down_supplies_less(mix, marks, liters, ceiling.element, mix.parts.size)
-  less_is_allowed(
-    ceiling,
-    tank,
-    supplied(mix, marks, ceiling.element, mix.parts.size),
-    mix.usual(ceiling.element, mix.parts.size).times(liters),
-  )
+  prove every at, part in mix.parts { fewer[at].value() <= marks[at].value() } by {
+    rate = part.marks_per_liter.exact()
+    times_keeps_order(less, liters, rate)
+    order_chains(Exact.whole(fewer[at].value()), rate.times(less), rate.times(liters))
+  }
+}
+
+proof fn cut_dose_is_smaller(
+  mix: Mix,
+  marks: [Nat],
+  whole: [Nat],
+  wanted: Exact,
+  tank: Tank,
+  ceilings: [Ceiling],
+) {
+  require is_usual_mix(mix, whole, wanted)
+  require fits(mix, marks, tank, ceilings), not fits(mix, whole, tank, ceilings)
+  claim every liters: Exact {
+    if is_usual_mix(mix, marks, liters) { not wanted.at_most(liters) }
+  } by {
+    if wanted.at_most(liters) {
+      less_water_gets_fewer_marks(mix, whole, wanted, marks, liters)
+      fewer_marks_fit(mix, whole, marks, tank, ceilings)
+    }
+  }
+}
+
+proof fn water_is_least(mix: Mix, marks: [Nat], liters: Exact) {
+  require is_usual_mix(mix, marks, liters), mix.is_at_a_mark(liters)
+  claim is_least_water(mix, marks, liters)
+
+  prove every other: Exact {
+    if is_usual_mix(mix, marks, other) { liters.at_most(other) }
+  } by {
+    prove every at, part in mix.parts {
+      rate = part.marks_per_liter.exact()
+      if not rate.is_zero() and rate.times(liters).is_whole() { liters.at_most(other) }
+    } by {
+      whole_is_least(part.marks_per_liter.exact(), liters, other, marks[at].value())
+    }
+  }
+}
+
+// True if the part at this position gets more than its `marks` for this much water.
+spec fn gets_more(mix: Mix, marks: [Nat], at: Int, liters: Exact) -> Bool {
+  0 <= at < min(marks.size, mix.parts.size)
+    and Exact.whole(marks[at].value() + 1)
+      .at_most(mix.parts[at].marks_per_liter.exact().times(liters))
+}
+
+proof fn dose_is_next(mix: Mix, marks: [Nat], larger: [Nat], next: Exact) {
+  require marks.size == mix.parts.size, is_usual_mix(mix, larger, next)
+  require every liters: Exact {
+    next.at_most(liters) == any at in 0..marks.size { gets_more(mix, marks, at, liters) }
+  }
+
+  claim is_next_larger(mix, marks, larger)
+
+  prove next.at_most(next)
+  prove every other: [Nat], liters: Exact {
+    if is_usual_mix(mix, other, liters) { is_within(other, marks) or is_within(larger, other) }
+  } by {
+    if next.at_most(liters) {
+      less_water_gets_fewer_marks(mix, larger, next, other, liters)
+    } else {
+      prove every at, _ in mix.parts {
+        not gets_more(mix, marks, at, liters) and other[at].value() <= marks[at].value()
+      }
+    }
+  }
+}
+
+// Any larger dose has at least the marks of the next larger one, which breaks a ceiling.
+proof fn nothing_larger_fits(given: Dose, mix: Mix, tank: Tank, ceilings: [Ceiling]) {
+  require given.is_enough(mix, tank, ceilings, given.wanted)
+  require not is_stopped(mix, tank, ceilings)
+  claim given.is_largest(mix, tank, ceilings)
+
+  fed = given.portion.liters.exact()
+  prove every other: [Nat], liters: Exact {
+    if liters.at_most(given.wanted.exact())
+        and is_usual_mix(mix, other, liters)
+        and fits(mix, other, tank, ceilings) {
+      is_within(other, given.marks)
+    }
+  } by {
+    if given.portion.limit is none {
+      less_water_gets_fewer_marks(mix, other, liters, given.marks, fed)
+    } else {
+      prove every larger: [Nat] {
+        if is_within(larger, other) { fits(mix, larger, tank, ceilings) }
+      } by {
+        fewer_marks_fit(mix, larger, other, tank, ceilings)
+      }
+    }
+  }
 }
 
 proof fn one_more_is_poured(

@@ -129,3 +129,17 @@ pub proof fn floor_is_largest(rate: Exact, limit: Exact, floor: Int) {
     prove rate.times(other).at_most(Exact.whole(floor))
   }
 }
+
+// Of the numbers that have the same floor at this rate, one that comes to a whole number is least.
+pub proof fn whole_is_least(rate: Exact, least: Exact, other: Exact, floor: Int) {
+  claim if floor >= 0
+      and not rate.is_zero()
+      and rate.times(least).is_whole()
+      and not Exact.whole(floor + 1).at_most(rate.times(least))
+      and Exact.whole(floor).at_most(rate.times(other)) {
+    least.at_most(other)
+  } by {
+    prove rate.times(least).at_most(Exact.whole(floor))
+    order_chains(rate.times(least), Exact.whole(floor), rate.times(other))
+  }
+}

@@ -235,7 +235,7 @@ test "a ceiling on a plentiful nutrient cuts the dose for a short one" with scen
         S          29.13       34.99        -
         Fe          1.81        2.17     4.00
 
-        Next dose: the usual mix for 6.15 L of water.
+        Next dose: the usual mix for 6.14 L of water.
         The N ceiling cuts it down from 9.56 L.
 
         Part A   153 marks  (3 full syringes and 3 marks)
@@ -559,7 +559,7 @@ test "a dose that a ceiling cuts is weighed as cut, by densities in any units" w
         S          29.13       44.49        -
         Fe          1.81        2.76     4.00
 
-        Next dose: the usual mix for 16.1 L of water.
+        Next dose: the usual mix for 16.08 L of water.
         The N ceiling cuts it down from 20 L.
 
         Part A   402 marks  89.7 g  (8 full syringes and 2 marks)

@@ -114,22 +114,38 @@ fn Model.liters_to_feed(self, water: Liters?) -> F64 {
     unfed = max(unfed, (short / fed_by_a_mark).floor() * fed_by_a_mark)
   }
 
-  var liters = water.map(given => F64(given)) else unfed
-  for n in 0..2 {
-    liters = min(liters, (@ceilings[n] * @liters() - @mg[n]) / usual[n])
-  }
+  max(water.map(given => F64(given)) else unfed, 0.0)
+}
 
-  max(liters, 0.0)
+// Adds the marks one at a time, in the order that they fall due, for as long as they fit. Each
+// limit is moved by `margin`.
+fn Model.marks_to_give(self, water: Liters?, margin: F64) -> [F64; 2] {
+  wanted = @liters_to_feed(water)
+  rooms = [0, 1].map(n => @ceilings[n] * @liters() - @mg[n] + margin)
+  var marks = [0.0, 0.0]
+  loop {
+    falls_due = [0, 1].map(product => (marks[product] + 1.0) * 0.25 / ml_per_liter[product])
+    next = if falls_due[0] < falls_due[1] { 0 } else { 1 }
+    var more = marks
+    more[next] += 1.0
+    if more[next] > ml_per_liter[next] * wanted / 0.25 + margin
+        or [0, 1].any(
+          n => more[0] * mg_per_ml[0][n] * 0.25 + more[1] * mg_per_ml[1][n] * 0.25 > rooms[n]
+        ) {
+      return marks
+    }
+
+    marks = more
+  }
 }
 
 fn Model.follow_advice(edit self, water: Liters?) {
   printed = @printed(water)
   compare_weighed(printed, @printed(water, weigh: true))
-  liters = @liters_to_feed(water)
+  (fewest, most) = (@marks_to_give(water, -slack), @marks_to_give(water, slack))
   for product, name in ["Grow", "Stock"] {
     marks = figure(printed, name)
-    due = ml_per_liter[product] * liters / 0.25
-    expect marks == marks.floor() and due - 1.0 - slack < marks <= due + slack
+    expect marks == marks.floor() and fewest[product] <= marks <= most[product]
     if marks == 0.0 { continue }
 
     @level += marks.to_int() else panic("marks are a whole number")

@@ -122,14 +122,15 @@ fn carry_out(step: Event, edit tank: Tank) {
 // True if an ordinary run on this tank would mark nothing OVER, and name no ceiling.
 fn works(notebook: Notebook, tank: Tank, water: Ratio?) -> Bool {
   spec is_clear = every ceiling in notebook.ceilings { ceiling.holds_in(tank) }
-  claim result
-    == (is_clear
-      and if notebook.mix is some(mix) {
-        dose.next_for(mix, tank, notebook.ceilings, water).portion.limit is none
-      })
+  claim if notebook.mix is none or not is_clear { result == is_clear }
+  claim if notebook.mix is some(mix)
+      and dose.next_for(mix, tank, notebook.ceilings, water) returns next {
+    result == (is_clear and next.portion.limit is none)
+  }
 
-  notebook.ceilings.all(ceiling => ceiling.room_in(tank) is not none)
-    and limit_in(notebook, tank, water) is none
+  if notebook.ceilings.any(ceiling => ceiling.room_in(tank) is none) { return false }
+  mix = notebook.mix else return true
+  not dose.is_limited(mix, tank, notebook.ceilings, water else mix.unfed_liters(tank))
 }
 
 // Returns the ceiling that would cut or stop the dose for this tank.

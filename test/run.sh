@@ -71,6 +71,15 @@ sed 's/N 120 ppm/N 90 ppm/' tank > tight
 expect_exit 0 "$PROGRAM" tight --change
 expect_text out 'No plan: the N ceiling would cut the dose even in fresh water.'
 
+# However much water is asked for, the dose that fits and the lack of a plan are found at once.
+vast=$(awk 'BEGIN { while (n++ < 4000) printf "9" }')L
+sed '/^dose /,$d' tank > plain
+echo 'tank 40 L marked every 40 mL' >> plain
+expect_exit 0 "$PROGRAM" plain --for "$vast"
+expect_text out 'dose 125 mL Grow'
+expect_exit 0 "$PROGRAM" plain --change --for "$vast"
+expect_text out 'No plan: the N ceiling'
+
 # An overdose, and the way out of it.
 echo 'dose 1 L Grow' >> tank
 expect_exit 0 "$PROGRAM" tank --change
