@@ -767,3 +767,39 @@ test "a dose is cut to just short of the mark that breaks a ceiling" with scenar
     }
   })
 }
+
+// Only Boost is due a mark, and the Ca ceiling has no room for it.
+const near_calcium_ceiling = """
+  tank 15 L marked every 1 L
+  syringe 10 mL marked every 1 mL
+  ceiling Ca 80 ppm
+  bottle Grow
+    N 120 g/L
+  bottle Boost
+    Ca 20 g/L
+  mix
+    1 tsp/gal Grow
+    4 mL/L Boost
+  water 15 L
+  dose 19 mL Grow
+  dose 60 mL Boost
+
+  """
+
+test "--change doesn't drain a fresh batch for a ceiling that stops no dose" with scenarios {
+  with_tool(() => {
+    expect run_command("- --change", input: near_calcium_ceiling) == CommandResult {
+      stdout: """
+        The tank holds 15.08 L.
+
+        Nutrient     Now  Ceiling  (ppm)
+        N         151.20        -
+        Ca         79.58    80.00
+
+        No drain is needed.
+        No dose: Grow comes to less than one mark.
+
+        """,
+    }
+  })
+}
