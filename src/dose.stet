@@ -53,6 +53,12 @@ pub spec fn is_usual_mix(mix: Mix, marks: [Nat], liters: Exact) -> Bool {
   }
 }
 
+// True if the main part comes to a whole mark for this much water.
+pub spec fn is_due(mix: Mix, liters: Ratio) -> Bool {
+  mix.parts.get(mix.main_part()) is some(part)
+    and Exact.whole(1).at_most(part.marks_per_liter.exact().times(liters.exact()))
+}
+
 // True if the marks take no nutrient above its ceiling, and add none of one that's there already.
 pub spec fn fits(mix: Mix, marks: [Nat], tank: Tank, ceilings: [Ceiling]) -> Bool {
   every ceiling in ceilings {
@@ -184,6 +190,9 @@ pub fn next_for(mix: Mix, tank: Tank, ceilings: [Ceiling], water: Ratio?) -> Dos
   } by {
     ceiling_still_holds(ceiling, tank, result.tank_after, drawn(mix, result.marks, mix.parts.size))
   }
+
+  // No ceiling is blamed when there would be no dose without any.
+  claim if result.portion.limit is not none { is_due(mix, result.wanted) }
 
   // Unless a nutrient of the mix is over its ceiling, she's never given less than would fit.
   claim if not is_stopped(mix, tank, ceilings) { result.is_largest(mix, tank, ceilings) } by {

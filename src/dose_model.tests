@@ -54,6 +54,7 @@ fn Grower.main_part(self) -> Int {
 
 // Returns the liters to feed, and the nutrient whose ceiling is named.
 fn Grower.portion(self, wanted: Int) -> (Int, Int?) {
+  if @marks(wanted)[@main_part()] == 0 { return (0, none) }
   over = [0, 1, 2].find_where(nutrient => {
     @room(nutrient) < 0 and @bottles.any(bottle => bottle.mg_per_mark[nutrient] > 0)
   })

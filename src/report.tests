@@ -489,3 +489,27 @@ test "a weight is exact at the edge of a tenth, and in grams however large" {
     + "mix\n 0.1 mL/L A\nwater {liters} L"
   expect status(Notebook.read(text), none, weigh: true).contains("\nA  {cells}")
 }
+
+// Returns the reason that a report gives for having no dose, or none if it has one.
+fn reason_in(printed: Str) -> Text? { (try printed.cut_text("No dose: ").1).cut('\n').0 }
+
+type Strength = Int where 0 <= it <= 4
+
+test "if there's no dose without ceilings, they change no reason and only OVER calls for a drain" (
+  rates: [MarksPerLiter; 2],
+  strength: Strength,
+  ceilings: [u8; 2],
+) {
+  // A mark of Grow feeds a liter or more, and several marks of Boost can be due before it is.
+  liters = each(1..=9)
+  text = "tank {liters} L marked every 1 L\nsyringe 10 mL marked every 1 mL\n"
+    + "bottle Grow\n N 900 g/L\nbottle Boost\n Ca 9 g/L\n"
+    + "mix\n 1/{rates[0]} mL/L Grow\n {rates[1]} mL/L Boost\n"
+    + "water {liters} L\ndose {strength} mL Grow\n"
+  reason = reason_in(status(Notebook.read(text), none)) else return
+
+  limited = "{text}ceiling N {4 * Int(ceilings[0])} ppm\nceiling Ca {ceilings[1]} ppm"
+  printed = status(Notebook.read(limited), none)
+  expect reason_in(printed) == reason
+  expect change_for(limited).contains("No drain is needed.") == not printed.contains("OVER")
+}
