@@ -25,6 +25,7 @@
 13. A weight that's shown is that of the marks beside it, rounded down to a tenth of a gram.
 14. `--weigh` never changes the marks, the plan or the lines to log.
 15. Without `--weigh`, no report shows a weight or has a column for one.
+16. No ceiling is blamed when there would be no dose even without my ceilings.
 
 ## Other rules
 - A liquid dose raises the level by its volume. A powder doesn't.

@@ -47,6 +47,8 @@ that does. The report then shows the least water that gives those marks, and nam
 the next larger dose would break. A nutrient that's `OVER`, and that the mix supplies, stops the dose,
 and its ceiling is the one named. Where several qualify, the notebook's first is named.
 
+If the mix's main part would come to 0 marks even with no ceilings, none is blamed, whatever is `OVER`.
+
 To feed a set amount of water instead, under the same ceilings:
 
     out/lettuce example.txt --for 5L
@@ -178,14 +180,15 @@ Proved:
 - Without `--for`, the water to feed is the largest of the amounts for the total, N, P and K. The
   last three are worked out as described above, whatever else the tank holds.
 - Each part gets its usual rate for the same amount of water, rounded down to a whole mark.
-- Unless a nutrient of the mix is `OVER`, the dose is cut only if its whole marks don't fit, and no
-  larger dose of the usual mix would fit.
+- Unless a nutrient of the mix is `OVER`, a dose that's due is cut only if its whole marks don't fit,
+  and no larger dose of the usual mix would fit.
 - A cut dose's water is the least that gives its marks. The ceiling that's blamed is the first that's
   `OVER` and in the mix, or else the first that the next larger dose would break.
-- With a mix and some water, you get the dose unless the mix's main part comes to 0 marks.
+- No ceiling is blamed if the main part would come to 0 marks without any.
+- With a mix and some water, you get the dose unless the mix's main part comes to 0 marks. That's
+  the part that supplies the most nutrients, or the first in a tie.
 
-Only tested: the amount of water for the total, and that the main part is the one that supplies the
-most nutrients.
+Only tested: the amount of water for the total.
 
 ### Products and the log
 Proved:
@@ -222,9 +225,6 @@ Proved:
 
 Only tested: the sentences and their figures, that "Now" matches "After change" once you log the
 plan, and that a `tank` entry changes no report without `--change`.
-
-It isn't proved that a drain does any good. A ceiling can be blamed, and a drain asked for, when
-there would be no dose even without that ceiling. See [REVIEWS.md](REVIEWS.md).
 
 ### Weights
 Proved:

@@ -55,8 +55,10 @@ pub spec fn is_usual_mix(mix: Mix, marks: [Nat], liters: Exact) -> Bool {
 
 // True if the main part comes to a whole mark for this much water.
 pub spec fn is_due(mix: Mix, liters: Ratio) -> Bool {
-  mix.parts.get(mix.main_part()) is some(part)
-    and Exact.whole(1).at_most(part.marks_per_liter.exact().times(liters.exact()))
+  any at, part in mix.parts {
+    mix.is_main_part(at)
+      and Exact.whole(1).at_most(part.marks_per_liter.exact().times(liters.exact()))
+  }
 }
 
 // True if the marks take no nutrient above its ceiling, and add none of one that's there already.
@@ -149,7 +151,7 @@ pub spec fn is_cut_by(
 }
 
 // True if the portion, which gets these marks, is all the water that was wanted, or else names the
-// ceiling that stops it or keeps it from being any larger.
+// ceiling that stops it or keeps it from being any larger. It's empty if no dose is due.
 pub spec fn Portion.is_explained(
   self,
   mix: Mix,
@@ -158,7 +160,7 @@ pub spec fn Portion.is_explained(
   ceilings: [Ceiling],
   wanted: Ratio,
 ) -> Bool {
-  if wanted.exact().is_zero() { return @limit is none }
+  if not is_due(mix, wanted) { return @liters.exact().is_zero() and @limit is none }
   if is_stopped(mix, tank, ceilings) {
     return @liters.exact().is_zero()
       and @limit is some(over)
@@ -194,16 +196,26 @@ pub fn next_for(mix: Mix, tank: Tank, ceilings: [Ceiling], water: Ratio?) -> Dos
   // No ceiling is blamed when there would be no dose without any.
   claim if result.portion.limit is not none { is_due(mix, result.wanted) }
 
-  // Unless a nutrient of the mix is over its ceiling, she's never given less than would fit.
-  claim if not is_stopped(mix, tank, ceilings) { result.is_largest(mix, tank, ceilings) } by {
+  // Unless a nutrient of the mix is over its ceiling, a dose that's due is the largest that fits.
+  claim if is_due(mix, result.wanted) and not is_stopped(mix, tank, ceilings) {
+    result.is_largest(mix, tank, ceilings)
+  } by {
     nothing_larger_fits(result, mix, tank, ceilings)
   }
 
   suggest(mix, tank, ceilings, water else mix.unfed_liters(tank))
 }
 
+pub fn Dose.is_worth_giving(self, mix: Mix) -> Bool { has_main_part(mix, @marks) }
+
 // The minor parts alone would barely feed the tank, so they'd be suggested again on every run.
-pub fn Dose.is_worth_giving(self, mix: Mix) -> Bool { not @marks[mix.main_part()].is_zero() }
+fn has_main_part(mix: Mix, marks: [Nat]) -> Bool {
+  claim every liters: Ratio {
+    if is_usual_mix(mix, marks, liters.exact()) { result == is_due(mix, liters) }
+  }
+
+  not marks[mix.main_part()].is_zero()
+}
 
 // Returns the usual mix for `wanted` liters of water, or for as many as the ceilings allow.
 fn suggest(mix: Mix, tank: Tank, ceilings: [Ceiling], wanted: Ratio) -> Dose {

@@ -4,9 +4,10 @@ part of dose
 // True if a ceiling cuts or stops the dose for `wanted` liters. A plan asks this for each of the
 // tank's marks, so it doesn't search for how much would fit.
 pub fn is_limited(mix: Mix, tank: Tank, ceilings: [Ceiling], wanted: Ratio) -> Bool {
-  not wanted.is_zero()
+  whole = marks_for(mix, wanted)
+  has_main_part(mix, whole)
     and (first_stop(mix, tank, ceilings) is not none
-      or first_broken(mix, marks_for(mix, wanted), tank, ceilings) is not none)
+      or first_broken(mix, whole, tank, ceilings) is not none)
 }
 
 fn largest_portion(mix: Mix, tank: Tank, ceilings: [Ceiling], wanted: Ratio) -> Portion {
@@ -16,12 +17,12 @@ fn largest_portion(mix: Mix, tank: Tank, ceilings: [Ceiling], wanted: Ratio) -> 
   claim (result.limit is not none) == is_limited(mix, tank, ceilings, wanted)
 
   proof empty_dose_fits(mix, marks_for(mix, Ratio(0)), tank, ceilings)
-  if wanted.is_zero() { return Portion { liters: Ratio(0), limit: none } }
+  whole = marks_for(mix, wanted)
+  if not has_main_part(mix, whole) { return Portion { liters: Ratio(0), limit: none } }
   if first_stop(mix, tank, ceilings) is some(over) {
     return Portion { liters: Ratio(0), limit: over }
   }
 
-  whole = marks_for(mix, wanted)
   if first_broken(mix, whole, tank, ceilings) is none {
     return Portion { liters: wanted, limit: none }
   }

@@ -41,6 +41,11 @@ pub proof fn same_order(low: Exact, a: Exact, b: Exact) {
   claim low.at_most(a) == low.at_most(b)
 }
 
+pub proof fn equals_compare_alike(a: Exact, b: Exact, true_a: Exact, true_b: Exact) {
+  require a.equals(true_a), b.equals(true_b)
+  claim a.at_most(b) == true_a.at_most(true_b) and b.at_most(a) == true_b.at_most(true_a)
+}
+
 pub proof fn times_keeps_order(a: Exact, b: Exact, factor: Exact) {
   claim if a.at_most(b) { a.times(factor).at_most(b.times(factor)) }
   claim if a.equals(b) { a.times(factor).equals(b.times(factor)) }

@@ -1,7 +1,7 @@
 // The grower's usual mix, translated from its labels' units into syringe marks.
 part mix_unfed
 
-import ./exact { Exact, fits_in_rest, floor_is_largest, sum_grows }
+import ./exact { Exact, equals_compare_alike, fits_in_rest, floor_is_largest, sum_grows }
 import ./nutrients { Element, Nutrients }
 import ./outline { Entry }
 import ./phrase { Phrase }
@@ -135,9 +135,44 @@ pub fn Mix.per_liter(self) -> Nutrients {
   sum
 }
 
+// The milligrams of all nutrients that the part supplies to a liter of water.
+spec fn Part.usual_total(self) -> Exact {
+  @per_mark.sum(Element.all, Element.all.size).times(@marks_per_liter.exact())
+}
+
+fn Part.total_per_liter(self) -> Ratio {
+  claim result.exact().equals(@usual_total())
+
+  @per_mark.total(Element.all).times(@marks_per_liter)
+}
+
+// True if no part supplies more nutrients than this one, and none before it supplies as much.
+pub spec fn Mix.is_main_part(self, position: Int) -> Bool {
+  0 <= position < @parts.size and every at, part in @parts {
+    most = @parts[position].usual_total()
+    part.usual_total().at_most(most) and (at >= position or not most.at_most(part.usual_total()))
+  }
+}
+
 // Returns the position of the part that supplies the most nutrients, or the first of a tie.
 pub fn Mix.main_part(self) -> Int {
-  first_heaviest(@parts.map(part => part.per_mark.total(Element.all).times(part.marks_per_liter)))
+  claim @is_main_part(result)
+
+  totals = @parts.map(part => part.total_per_liter())
+  main = first_heaviest(totals)
+  prove every at, part in @parts {
+    most = @parts[main].usual_total()
+    part.usual_total().at_most(most) and (at >= main or not most.at_most(part.usual_total()))
+  } by {
+    equals_compare_alike(
+      totals[at].exact(),
+      totals[main].exact(),
+      part.usual_total(),
+      @parts[main].usual_total(),
+    )
+  }
+
+  main
 }
 
 fn first_heaviest(weights: [Ratio]) -> Int {

@@ -1,4 +1,4 @@
-import ./exact { Exact, same_share }
+import ./exact { Exact, same_share, sum_grows }
 import ./ratio { Ratio }
 
 // The elements that fertilizer labels list. The set is closed, so that a misspelled name or an
@@ -96,8 +96,25 @@ pub fn Nutrients.over(self, divisor: Ratio) -> Nutrients {
   divided
 }
 
+// The milligrams of the first `count` of these elements.
+pub spec fn Nutrients.sum(self, elements: [Element], count: Int) -> Exact {
+  if not 0 < count <= elements.size { return Exact.whole(0) }
+  @sum(elements, count - 1).plus(@weights[Int(elements[count - 1])].exact())
+}
+
 pub fn Nutrients.total(self, elements: [Element]) -> Ratio {
+  claim result.exact().equals(@sum(elements, elements.size))
+
   var sum = Ratio(0)
-  for element in elements { sum = sum.plus(@of(element)) }
+  for at, element in elements {
+    // The sum covers the elements that are done.
+    invariant sum.exact().equals(@sum(elements, at))
+
+    spec before = sum.exact()
+    term = @of(element)
+    sum = sum.plus(term)
+    proof sum_grows(before, term.exact(), sum.exact(), @sum(elements, at), term.exact())
+  }
+
   sum
 }

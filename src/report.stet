@@ -155,7 +155,7 @@ fn nutrient_row(element: Element, notebook: Notebook, after: Tank?) -> List<Text
 fn why_none(mix: Mix, next: Dose) -> Text {
   if next.portion.limit is some(ceiling) {
     "the {ceiling.element.symbol} ceiling leaves too little room"
-  } else if next.portion.liters.is_zero() {
+  } else if next.wanted.is_zero() {
     "the tank is at or above the usual strength"
   } else {
     "{mix.parts[mix.main_part()].name} comes to less than one mark"
