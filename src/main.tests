@@ -803,3 +803,22 @@ test "--change doesn't drain a fresh batch for a ceiling that stops no dose" wit
     }
   })
 }
+
+// The sample notebook with another log, and with no tank entry, comments or blank lines.
+fn bare_sample(log: Str) -> Text {
+  sample = example.utf8_lossy().replace(tank_entry, "")
+  lines = sample.cut_text("\n2027-").0.lines().map(line => line.cut('#').0.trim_end())
+  "{lines.filter(line => not line.is_empty()).join("\n")}\n{log}"
+}
+
+test "a label's line is refused if its heading is commented out" with scenarios {
+  with_tool(() => {
+    input =
+      bare_sample("water 40 L\n").replace("Mg 1.2%\n", "Mg 1.2%\n\n# bottle Iron\n  Fe 5%\n\n")
+    expect run_command("-", input: input) == CommandResult {
+      exit_code: 1,
+      stderr: "lettuce: line 25: this line is indented, but line 24 looks like a heading that's "
+        + "commented out. Comment this line out too, or indent that comment\n",
+    }
+  })
+}
