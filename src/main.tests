@@ -822,3 +822,30 @@ test "a label's line is refused if its heading is commented out" with scenarios 
     }
   })
 }
+
+// Returns the sample notebook with this text above the line at this position.
+fn sample_with(text: Str, at: Int) -> Text {
+  sample = example.utf8_lossy()
+  lines = sample.lines()
+  "{lines[..at].map(line => "{line}\n").join("")}{text}\n{lines[at..].join("\n")}"
+}
+
+test "no indented line joins an entry across a commented-out heading, wherever that is" {
+  at = each(0..=example.utf8_lossy().lines().size)
+  comment = each("# bottle Iron", "#POWDER X", "## #\tConcentrate  C", "#Mix", "# mix # old")
+  between = each("", "\n# a note\n  # N 1%\n")
+  text = sample_with("{comment}\n{between}  density 1.6 g/mL", at)
+  expect Notebook.read(text) fails mistake
+    and mistake.line == at + 2 + between.count("\n")
+    and mistake.reason.ends_with("Comment this line out too, or indent that comment")
+}
+
+test "any other comment changes nothing, and nor does an entry that's all commented out" {
+  sample = example.utf8_lossy()
+  lines = sample.lines()
+  at = each(0..lines.size)
+  comment = each("", "#", "  # bottle X", "\t#mix", "# bottled in May", "# my mix", "# water 1 L")
+  entry = if lines[at].starts_with(" ") { "" } else { "\n# bottle Iron\n#   Fe 5%\n  # N 1%" }
+  expect report.status(Notebook.read(sample_with(comment + entry, at)), none)
+    == report.status(Notebook.read(sample), none)
+}

@@ -114,3 +114,10 @@ test "a factor for anything but a plain oxide is taken as it's written" {
   (name, symbol) = each(("potash", "K"), ("K2SO4", "S"), ("NaNO3", "N"), ("B12", "Co"))
   expect after("oxide {name} is 0.1 {symbol}") == "40 L, 4000 mg"
 }
+
+test "a line under a commented-out heading is named in its turn, ahead of what its entry lacks" {
+  expect after("concentrate A\n 1 g Salt\n# mix well\n makes 1 L") fails Mistake { line: 8, .. }
+  expect after("bottle A\n# bottle B\n N 1%\nflush") fails Mistake { line: 7, .. }
+  expect after("flush\nbottle A\n# bottle B\n N 1%") fails Mistake { line: 5, .. }
+  expect after("bottle A\n N 1\n# bottle B\n N 1%") fails Mistake { line: 6, .. }
+}
