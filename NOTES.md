@@ -53,5 +53,7 @@
 - A character that can't be printed safely is shown in a line to log as `�`, and the name still
   finds its product that way. So two names can't differ only in which such character they have.
 - Any line break ends a line and its comment, including a lone CR, a form feed and Unicode's.
+- A comment's first word runs up to a space, so `# mix well` is taken for a commented-out heading,
+  but `# mix, then wait` isn't.
 - Dates can't go backward, and have no other effect.
 - A bare `oz` and a comma in a number are refused, since each can be read in two ways.

@@ -126,6 +126,10 @@ to a tenth of a gram more of each part than you weighed out.
 Start from a copy of [example.txt](example.txt). Define each thing above the line that uses it.
 A comment starts with `# `, and upper and lower case are the same.
 
+To comment out a product or the mix, comment out its indented lines too. An indented line is refused
+if an unindented comment that starts with the word `bottle`, `powder`, `concentrate` or `mix` stands
+between it and its heading. If that comment is just a note, indent it.
+
 | Entry | Meaning |
 |-|-|
 | `tank 40 L marked every 1 L` | The level that you fill to, and the marks on the tank's side. That level is a whole number of marks, from 1 to 1,000, and the log may go above it. The entry may stand anywhere |

@@ -69,6 +69,7 @@ fn Notebook.read_entry(edit self, entry: Entry) {
     else => {
       entry.heading.parse((edit phrase) => @read_single_line(edit phrase))
       if entry.details.first() is some(line) {
+        line.check_heading()
         fail line.mistake("this line is indented, but isn't part of a label, a recipe or a mix")
       }
     }

@@ -2,7 +2,14 @@
 import ./phrase { Phrase }
 import ./refusal { Refusal }
 
-pub data Line { number: Int, text: Text }
+const comment_opening = ascii_set_where(c => c == '#' or c.is_space())
+
+pub data Line {
+  number: Int,
+  text: Text,
+  lost_heading: Int? = none,  // the number of a commented-out heading that it's indented under
+}
+
 pub data Entry { heading: Line, details: List<Line> = [] }
 
 // A refusal, and the line that it's about.
@@ -10,8 +17,18 @@ pub data Mistake { line: Int, reason: Text }
 
 pub fn Line.mistake(self, take reason: Text) -> Mistake { Mistake { line: @number, reason } }
 
+// A line whose heading is commented out would otherwise count as part of the entry above.
+pub fn Line.check_heading(self) {
+  comment = @lost_heading else return
+  fail @mistake(
+    "this line is indented, but line {comment} looks like a heading that's commented out. "
+      + "Comment this line out too, or indent that comment"
+  )
+}
+
 // Passes the line to `reader`, which has to use all of it.
 pub fn Line.parse<T>(self, reader: fn(edit Phrase) -> T fails Refusal) -> T {
+  @check_heading()
   var phrase = Phrase(@text)
   value = reader(edit phrase) catch refusal { fail @mistake(refusal.reason) }
   phrase.end() catch refusal { fail @mistake(refusal.reason) }
@@ -20,19 +37,33 @@ pub fn Line.parse<T>(self, reader: fn(edit Phrase) -> T fails Refusal) -> T {
 
 pub fn entries(notebook: Str) -> List<Entry> {
   var found = List<Entry>()
+  var lost_heading: Int? = none
   for index, written in with_line_feeds(notebook.trim_prefix("\u{feff}")).lines() {
-    line = Line { number: index + 1, text: without_comment(written) }
-    if line.text.is_empty() { continue }
+    (number, text) = (index + 1, without_comment(written))
+    if is_commented_heading(written) { lost_heading = number }
+    if text.is_empty() { continue }
     if not written[0].is_space() {
-      found.push(Entry { heading: line })
-    } else if found.is_empty() {
-      fail line.mistake("this line is indented, but there's nothing above it")
-    } else {
-      found[found.size - 1].details.push(line)
+      lost_heading = none
+      found.push(Entry { heading: Line { number, text } })
+      continue
     }
+
+    line = Line { number, text, lost_heading }
+    if found.is_empty() {
+      line.check_heading()
+      fail line.mistake("this line is indented, but there's nothing above it")
+    }
+
+    found[found.size - 1].details.push(line)
   }
 
   found
+}
+
+fn is_commented_heading(line: Str) -> Bool {
+  if not line.starts_with("#") { return false }
+  word = line[line.skip(0, comment_opening)..].words().first() else return false
+  word.lower_ascii() is "bottle" | "powder" | "concentrate" | "mix"
 }
 
 // An editor may show any of these as a line break. A comment that ran on past one would hide the
