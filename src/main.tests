@@ -849,3 +849,81 @@ test "any other comment changes nothing, and nor does an entry that's all commen
   expect report.status(Notebook.read(sample_with(comment + entry, at)), none)
     == report.status(Notebook.read(sample), none)
 }
+
+test "a liquid's density that's ten times off is refused" with scenarios {
+  with_tool(() => {
+    density = each("1120 g per 100 mL", "112 g/L")
+    input = bare_sample(refilled_batch)
+      .replace("concentrate Part A\n", "concentrate Part A\n  density {density}\n")
+    expect run_command("- --weigh", input: input) == CommandResult {
+      exit_code: 1,
+      stderr: "lettuce: line 24: a liquid's density has to be from 0.5 to 2.5 g/mL, "
+        + "so check its units\n",
+    }
+  })
+}
+
+test "a liquid that holds more nutrients than any could is refused" with scenarios {
+  with_tool(() => {
+    (grow, line) = each(
+      ("bottle Grow\n  N 500% w/v", 3),
+      ("powder Salt\n  N 10%\nconcentrate Grow\n  120 g Salt\n  makes 1 mL", 4),
+    )
+    input = "syringe 10 mL marked every 1 mL\n{grow}\nmix\n  1 mL/L Grow\nwater 40 L\n"
+    expect run_command("-", input: input) == CommandResult {
+      exit_code: 1,
+      stderr: "lettuce: line {line}: the nutrients in Grow come to more than 2.5 g/mL, "
+        + "so check its units\n",
+    }
+  })
+}
+
+const at_the_limits = """
+  tank 40 L marked every 1 L
+  syringe 10 mL marked every 1 mL
+  powder Chalk
+    density 2.7 g/mL
+    Ca 40%
+  bottle Heavy
+  # copied from the back label
+    N 30 g/L
+
+    # bottle weighed at home
+    density 2.5 g/mL
+  # bottle Iron
+  #   Fe 5%
+  bottle Light
+    K 40 g/L
+    density 0.5 g/mL
+  mix
+    5 mL/L Heavy
+  # 1 mL/L Iron
+    2 mL/L Light
+  water to 80 L
+  dose 100 mL Heavy
+
+  """
+
+test "a notebook that's just within each limit is accepted" with scenarios {
+  with_tool(() => {
+    expect run_command("- --weigh", input: at_the_limits) == CommandResult {
+      stdout: """
+        The tank holds 80.1 L.
+
+        Nutrient    Now  After dose  Ceiling  (ppm)
+        N         37.45      185.97        -
+        K          0.00       79.35        -
+
+        Next dose: the usual mix for 80 L of water.
+
+        Heavy  400 marks  1000.0 g  (40 full syringes)
+        Light  160 marks    80.0 g  (16 full syringes)
+
+        Once it's in the tank, add this to the log:
+        dose 400 mL Heavy
+        dose 160 mL Light
+
+        """,
+    }
+  })
+}
