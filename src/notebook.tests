@@ -121,3 +121,29 @@ test "a line under a commented-out heading is named in its turn, ahead of what i
   expect after("flush\nbottle A\n# bottle B\n N 1%") fails Mistake { line: 5, .. }
   expect after("bottle A\n N 1\n# bottle B\n N 1%") fails Mistake { line: 6, .. }
 }
+
+test "a liquid's density is accepted just if it's from 0.5 to 2.5 g/mL" (drawn: RealGramsPerLiter) {
+  grams = each(drawn, 499, 500, 2500, 2501)
+  product = each("bottle X\n N 1%", "bottle X\n Mo 1 mg/L", "concentrate X\n makes 1 L")
+  density = each("{grams}/1000 g/mL", "{grams}/200 g per 5 mL", "{grams} g/L", "{grams} mg/mL")
+  if 500 <= grams <= 2500 {
+    expect after("{product}\n density {density}") == "40 L, 4000 mg"
+  } else {
+    expect after("{product}\n density {density}") fails Mistake { line: 7, .. }
+  }
+}
+
+test "only a powder's nutrients may add up to more than 2.5 g/mL" (drawn: RealGramsPerLiter) {
+  grams = each(drawn, 2500, 2501)
+  rest = grams - 10
+  label = " K 10 g/L\n N " + each("{rest} g/L", "{rest}/10% w/v", "{rest} ppm at 1 mL/L")
+  expect after("powder X\n{label}") == "40 L, 4000 mg"
+
+  (liquid, line) =
+    each(("bottle X\n{label}", 7), ("concentrate X\n {10 * grams} g Salt\n makes 1 L", 5))
+  if grams <= 2500 {
+    expect after(liquid) == "40 L, 4000 mg"
+  } else {
+    expect after(liquid) fails mistake and mistake.line == line
+  }
+}

@@ -34,6 +34,17 @@ pub fn Product.new(take name: Text, form: Form) -> Product {
   }
 }
 
+// True if it's a powder, or a liquid that weighs from 0.5 to 2.5 g/mL, if that's known, and lists
+// no more than 2.5 g/mL of nutrients.
+pub spec fn Product.is_possible(self) -> Bool {
+  (lightest, heaviest) = (Exact.whole(500_000), Exact.whole(2_500_000))
+  @form is :powder
+    or (@per_liter.sum(Element.all, Element.all.size).at_most(heaviest)
+      and if @density is some(density) {
+        lightest.at_most(density.exact()) and density.exact().at_most(heaviest)
+      })
+}
+
 // The amount's weight or volume. It's 0 if finding it would take a density that the product lacks.
 pub spec fn Product.size_of(self, amount: Amount, wanted: Measure) -> Exact {
   if amount.measure == wanted { return amount.size.exact() }

@@ -44,6 +44,8 @@ pub fn Shelf.add_concentrate(edit self, entry: Entry) {
 }
 
 fn Shelf.add(edit self, take product: Product) {
+  proved require product.is_possible()
+
   key = key_of(product.name)
   @by_name[key] = product
 }
