@@ -46,8 +46,7 @@
 - A product may list no nutrients, but the mix as a whole has to supply some.
 - A label lists each element once. A product's elements come to at most 100% of its weight, and if
   it has a density, that counts those given by volume or by a recipe.
-- A density is above 0.023 g/mL and at most 23, which no real product is outside. No product has
-  more than 23 g/mL of nutrients.
+- With no density, only the nutrients given by volume or by a recipe count toward a limit in g/mL.
 - A concentrate's liquids have to fit in the volume that it makes.
 - Nothing is defined twice, so a batch with a new recipe needs a new name.
 - A character that can't be printed safely is shown in a line to log as `�`, and the name still

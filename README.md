@@ -147,6 +147,9 @@ between it and its heading. If that comment is just a note, indent it.
 | `N 50 ppm at 1 tsp/gal` | What a rate supplies to water |
 | `density 1.15 g/mL` or `density 6 g/tsp` | Needed to measure by volume what's labeled by weight, or the reverse, and for `--weigh` |
 
+A bottle's or concentrate's density has to be from 0.5 to 2.5 g/mL, and its nutrients may come to at
+most 2.5 g/mL. A powder's density has to be above 0.023 g/mL, and its limit for both is 23 g/mL.
+
 | Log line, which may start with a date such as `2027-01-07` | Meaning |
 |-|-|
 | `water 5 L`, `water to 40 L` | Plain water added |
@@ -201,6 +204,9 @@ Proved:
 - Weight becomes volume, or the reverse, only by a `density` line of the product's own. Without one,
   you can't measure by volume what's labeled by weight, or the reverse.
 - A concentrate holds all that its ingredients did, and nothing else.
+- No bottle or concentrate is accepted with a density outside 0.5 to 2.5 g/mL, or with more than
+  2.5 g/mL of nutrients given by volume or by its recipe. Counting those given by weight, and
+  accepting a liquid that's within the limits, are only tested.
 - The tank starts empty. Only the log lines that were read change it, each once and in order.
 - Water and evaporation change the level as written, and add or remove no nutrient. A drain takes
   the same share of every nutrient as of the water. A dose adds just what it holds.

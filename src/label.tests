@@ -1,4 +1,5 @@
 import ./outline { Mistake, entries }
+import ./product { Form }
 
 fn factors_of(definitions: [Str]) -> Factors {
   var factors = Factors()
@@ -10,8 +11,8 @@ fn factors_of(definitions: [Str]) -> Factors {
   factors
 }
 
-fn labeled(lines: [Str]) -> Product {
-  var product = Product("Grow", :liquid)
+fn labeled(lines: [Str], form: Form = :liquid) -> Product {
+  var product = Product("Grow", form)
   details = entries("bottle Grow\n " + lines.join("\n "))[0].details
   read_label(edit product, details, factors_of(["P2O5 is 0.4364 P", "SO3 is 0.4 S"]))
   product
@@ -77,7 +78,7 @@ test "nutrients by volume count toward 100% once there's a density" {
   wrong = each(
     ["N 50%", "K 601 g/L", "density 1.2 g/mL"],
     ["density 1.2 g/mL", "N 50%", "K 601 g/L"],
-    ["N 1% w/v", "K 4% w/v", "density 49 g/L"],
+    ["N 20% w/v", "K 40% w/v", "density 599 g/L"],
   )
   expect labeled(wrong) fails Mistake {
     line: 4,
@@ -89,13 +90,22 @@ test "a density in g/L for g/mL is refused, even if the label is all by weight" 
   expect labeled(["N 5%", "density 1.2 g/L"]) fails Mistake { line: 3, .. }
   expect labeled(["N 1% w/v", "K 4% w/v", "density 1.2 g/L"]) fails Mistake {
     line: 4,
-    reason: "a density has to be above 0.023 g/mL and at most 23, so check its units",
+    reason: "a liquid's density has to be from 0.5 to 2.5 g/mL, so check its units",
   }
 }
 
-test "the limits of a density" {
-  expect labeled([each("density 23.01 g/L", "density 23 g/mL")]).density is not none
-  expect labeled([each("density 23 g/L", "density 23.01 g/mL")]) fails Mistake { line: 2, .. }
+test "the limits of a powder" {
+  expect labeled([each("density 23.01 g/L", "density 23 g/mL")], :powder).density is not none
+  expect labeled([each("density 23 g/L", "density 23.01 g/mL")], :powder) fails Mistake {
+    line: 2,
+    reason: "a density has to be above 0.023 g/mL and at most 23, so check its units",
+  }
+
+  expect milligrams(labeled(["N 23 g/mL"], :powder), "1 mL", :nitrogen) == "23000"
+  expect labeled(["N 23.01 g/mL"], :powder) fails Mistake {
+    line: 2,
+    reason: "the nutrients in Grow come to more than 23 g/mL, so check its units",
+  }
 }
 
 test "an oxide's factor can't name another element" {

@@ -10,6 +10,13 @@ pub type Form = liquid | powder
 // True if a liter of something could weigh this many milligrams. Osmium, the densest, is 22.6 g/mL.
 pub fn fits_in_a_liter(milligrams: Ratio) -> Bool { milligrams.at_most(Ratio(23_000_000)) }
 
+// A bottle or a concentrate has narrower limits than a powder, so a slip of ten times shows.
+pub fn fits_in_a_liter_of_liquid(milligrams: Ratio) -> Bool { milligrams.at_most(Ratio(2_500_000)) }
+
+pub fn is_liquid_density(milligrams: Ratio) -> Bool {
+  Ratio(500_000).at_most(milligrams) and fits_in_a_liter_of_liquid(milligrams)
+}
+
 // In milligrams for each liter. The range spans less than a factor of 1,000, so that g/L written
 // for g/mL always falls outside it.
 pub type Density = Ratio where not it.at_most(Ratio(23_000)) and fits_in_a_liter(it)
@@ -34,15 +41,21 @@ pub fn Product.new(take name: Text, form: Form) -> Product {
   }
 }
 
-// True if it's a powder, or a liquid that weighs from 0.5 to 2.5 g/mL, if that's known, and lists
-// no more than 2.5 g/mL of nutrients.
 pub spec fn Product.is_possible(self) -> Bool {
-  (lightest, heaviest) = (Exact.whole(500_000), Exact.whole(2_500_000))
-  @form is :powder
-    or (@per_liter.sum(Element.all, Element.all.size).at_most(heaviest)
-      and if @density is some(density) {
-        lightest.at_most(density.exact()) and density.exact().at_most(heaviest)
-      })
+  @has_possible_density() and @has_possible_strength()
+}
+
+// True unless it's a liquid whose density is outside 0.5 to 2.5 g/mL.
+pub spec fn Product.has_possible_density(self) -> Bool {
+  if @form is :liquid and @density is some(density) {
+    Exact.whole(500_000).at_most(density.exact())
+      and density.exact().at_most(Exact.whole(2_500_000))
+  }
+}
+
+// True unless it's a liquid that lists more than 2.5 g/mL of nutrients by volume.
+pub spec fn Product.has_possible_strength(self) -> Bool {
+  @form is :powder or @per_liter.sum(Element.all, Element.all.size).at_most(Exact.whole(2_500_000))
 }
 
 // The amount's weight or volume. It's 0 if finding it would take a density that the product lacks.

@@ -64,6 +64,8 @@ pub fn concentrate(take name: Text, entry: Entry, shelf: Shelf) -> Product {
   // It has no density unless its own recipe gives one.
   claim if succeeds and read_density never called { result.density is none }
 
+  claim if succeeds { result.is_possible() }
+
   // No line is passed over.
   claim if succeeds { lines_read() == entry.details.size }
 
@@ -72,6 +74,7 @@ pub fn concentrate(take name: Text, entry: Entry, shelf: Shelf) -> Product {
   for line in entry.details {
     invariant jug.ingredients == servings_read()
     invariant product.per_milligram.is_empty()
+    invariant product.has_possible_density()
     invariant if finished is some(liters) {
       any Phrase.volume returned written { written == liters }
     }

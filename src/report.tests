@@ -480,7 +480,7 @@ test "a weight is exact at the edge of a tenth, and in grams however large" {
   (liters, density, cells) = each(
     ("1", "0.99999999999999999999", "1 mark  <0.1 g"),
     ("1", "1", "1 mark  0.1 g"),
-    ("3", "1/3", "3 marks  0.1 g"),
+    ("3", "2/3", "3 marks  0.2 g"),
     ("10", "0.99999999999999999999", "10 marks  0.9 g"),
     ("20000", "1.15", "20000 marks  2300.0 g"),
     ("100000000000000000001", "1", "100000000000000000001 marks  10000000000000000000.1 g"),

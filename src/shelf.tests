@@ -52,9 +52,10 @@ test "a wrong recipe is refused" {
 }
 
 test "a concentrate can't weigh less than its nutrients" {
-  expect stocked(stock + " density 24.8 g/L").nitrogen_in("1 g Part A") == "1000"
+  strong = stock.replace("100 g Salt", "2976 g Salt")  // This has 600 g/L of N.
+  expect stocked(strong + " density 600 g/L").nitrogen_in("1 g Part A") == "1000"
   expect stocked(stock + " density 1.1 g/L") fails Mistake { line: 5, .. }
-  expect stocked(stock + " density 24.7 g/L") fails Mistake {
+  expect stocked(strong + " density 599.9 g/L") fails Mistake {
     line: 1,
     reason: "the nutrients in Part A come to more than 100% of its weight",
   }
