@@ -927,3 +927,14 @@ test "a notebook that's just within each limit is accepted" with scenarios {
     }
   })
 }
+
+test "a top-up to 400 L, typed for 40 L, is refused" with scenarios {
+  with_tool(() => {
+    expect run_command("-", input: bare_sample("{batch}water to 400 L\n{tank_entry}"))
+      == CommandResult {
+        exit_code: 1,
+        stderr: "lettuce: line 38: this leaves 400 L in the tank, which is more than twice its "
+          + "fill level of 40 L\n",
+      }
+  })
+}
