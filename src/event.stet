@@ -1,5 +1,6 @@
 // One line of the log, and what it does to the tank.
 import ./exact { Exact, difference_is_unique }
+import ./gauge { Gauge }
 import ./nutrients { Element }
 import ./phrase { Phrase }
 import ./ratio { Ratio }
@@ -58,6 +59,12 @@ spec fn Loss.fits(self, tank: Tank) -> Bool {
     :of(liters) | :down_to(liters) => liters.exact().at_most(tank.liters.exact())
     :everything => true
   }
+}
+
+// True if it's a line of water, and the tank after it is above twice its fill level.
+pub spec fn Event.overfills(self, after: Tank, gauge: Gauge) -> Bool {
+  twice = Exact.whole(2 * gauge.fill_mark).times(gauge.liters_per_mark.exact())
+  self is :water(_) | :water_to(_) and not after.liters.exact().at_most(twice)
 }
 
 pub fn Event.apply(self, edit tank: Tank) {

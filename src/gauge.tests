@@ -42,3 +42,47 @@ test "a second tank is refused, even if it's the same" {
   entry = "tank 40 L marked every 1 L\n"
   expect gauge_in("{entry}water 1 L\n{entry}") fails Mistake { line: 3, .. }
 }
+
+type Liters = Int where 0 <= it <= 25
+type Rise = water(Liters) | water_to(Liters) | dose(Liters)
+
+test "the first water above twice the fill level is refused, wherever the tank entry is" (
+  rises: List<Rise>,
+) {
+  var lines: List<Text> = ["bottle Rain"], level = 0
+  var first_over: Int? = none
+  for rise in rises {
+    :water(liters) | :water_to(liters) | :dose(liters) = rise
+    level += liters
+    if level > 20 and rise is not :dose(_) and first_over is none { first_over = lines.size }
+    lines.push(match rise {
+      :water(_) => "water {liters} L"
+      :water_to(_) => "2027-01-07 water to {level} L"
+      :dose(_) => "dose {liters} L Rain"
+    })
+  }
+
+  at = each(0..=lines.size)
+  lines.insert(at, "tank 10 L marked every 2 L")
+  if first_over is some(over) {
+    expect Notebook.read(lines.join("\n")) fails mistake
+      and mistake.line == over + if at <= over { 2 } else { 1 }
+  } else {
+    expect Notebook.read(lines.join("\n")).tank.liters.in_full() == "{level}"
+  }
+}
+
+test "water may leave twice the fill level, but not a hair more, even if it adds nothing" {
+  entry = "\nTANK 10 gal marked every 1 gal"
+  expect gauge_in(each("water 20 gal", "water to 80 qt") + entry) == "37.85411784 L at mark 10"
+  wrong = each("water 0 L", "water to 20.00000000000000000000001 gal")
+  expect gauge_in("bottle Rain\ndose 21 gal Rain\n{wrong}{entry}") fails Mistake { line: 3, .. }
+}
+
+test "too much water is named in its turn among other mistakes" {
+  entry = "tank 40 L marked every 1 L"
+  expect gauge_in("water to 400 L\nwater to 40 L\n{entry}") fails Mistake { line: 1, .. }
+  expect gauge_in("flush\nwater to 400 L\n{entry}") fails Mistake { line: 1, .. }
+  expect gauge_in("water to 400 L\n{entry} or so") fails Mistake { line: 2, .. }
+  expect gauge_in("water 40 L\n{entry}\ntank 4 L marked every 1 L") fails Mistake { line: 3, .. }
+}

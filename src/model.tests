@@ -15,6 +15,7 @@ const supplies = """
     density 1.2 g/mL
     N 3%
     K 20 ppm at 1 tsp/gal
+  bottle Rain
   concentrate Stock
     2 wt oz Salt
     makes 1 qt
@@ -63,8 +64,14 @@ fn Model.printed(self, water: Liters?, weigh: Bool = false) -> Text {
 fn Model.apply(edit self, step: Step) {
   match step {
     :water(liters) => {
-      @text.add("water {liters} L\n")
+      line = "water {liters} L\n"
       @level += liters * marks_per_liter
+      if @level > 2 * fill_liters * marks_per_liter {
+        expect Notebook.read(@text + line) fails mistake and mistake.line == @text.lines().size + 1
+        @text.add("dose {liters} L Rain\n")
+      } else {
+        @text.add(line)
+      }
     }
     :water_to(liters) => {
       line = "water to {liters} L\n"

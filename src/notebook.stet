@@ -30,6 +30,11 @@ pub type Notebook {
     and @tanks[@events.size] == @tank
     and every at, event in @events { event.leads(@tanks[at], @tanks[at + 1]) }
 
+  // No line of water overfilled the tank, whether it stands above or below the tank entry.
+  claim if @gauge is some(gauge) {
+    every at, event in @events { not event.overfills(@tanks[at + 1], gauge) }
+  }
+
 spec fn events_read() -> [Event] { Event.read.calls.filter_map(call => call.result) }
 
 spec fn ceilings_read() -> [Ceiling] { Ceiling.read.calls.filter_map(call => call.result) }
