@@ -21,7 +21,8 @@
     "After change" did, and nothing is `OVER`.
 11. A plan never has me drain more than I need to: no higher mark under the fill level works, and
     nor does leaving the drain out.
-12. Without `--change`, a `tank` entry changes no report.
+12. With a `tank` entry, no `water` or `water to` line leaves the level above twice the fill level.
+    Without `--change`, that's the entry's only effect.
 13. A weight that's shown is that of the marks beside it, rounded down to a tenth of a gram.
 14. `--weigh` never changes the marks, the plan or the lines to log.
 15. Without `--weigh`, no report shows a weight or has a column for one.

@@ -132,7 +132,7 @@ between it and its heading. If that comment is just a note, indent it.
 
 | Entry | Meaning |
 |-|-|
-| `tank 40 L marked every 1 L` | The level that you fill to, and the marks on the tank's side. That level is a whole number of marks, from 1 to 1,000, and the log may go above it. The entry may stand anywhere |
+| `tank 40 L marked every 1 L` | The level that you fill to, and the marks on the tank's side. That level is a whole number of marks, from 1 to 1,000. The entry may stand anywhere |
 | `syringe 10 mL marked every 0.2 mL` | What you measure doses with |
 | `oxide P2O5 is 0.4364 P` | A factor, needed for each oxide that you name |
 | `ceiling N 180 ppm` | The most that a dose may lead to. ppm means mg/L |
@@ -163,6 +163,9 @@ before you log a drain or ask for a dose.**
 `water to` may name as little as exactly half of the log's level, and the difference is taken to have
 evaporated. Any less is refused as a slip. If the level really fell that far, write `evaporate to`
 or `drain to` first.
+
+With a `tank` entry, a `water` or `water to` line is refused if it leaves the level above twice the
+fill level, with or without `--change`. A logged dose is always counted.
 
 A liquid that's dosed by weight and has no density adds its nutrients but no volume, so a later drain
 takes too large a share of them. Giving it a density makes later drains exact.
@@ -211,7 +214,8 @@ Proved:
 - Water and evaporation change the level as written, and add or remove no nutrient. A drain takes
   the same share of every nutrient as of the water. A dose adds just what it holds.
 - The tank can't lose more water than it has, or be lowered to a higher level, and `water to` can't
-  lower it by more than half. Any other change of level is allowed.
+  lower it by more than half. With a `tank` entry, no line of water leaves it above twice the fill
+  level. Any other change of level is allowed.
 
 ### The report
 Proved:
@@ -234,7 +238,7 @@ Proved:
   ceiling. The rules for the dose and the log hold for it, and its lines to log have the exact levels.
 
 Only tested: the sentences and their figures, that "Now" matches "After change" once you log the
-plan, and that a `tank` entry changes no report without `--change`.
+plan, and that a `tank` entry does nothing but limit the water without `--change`.
 
 ### Weights
 Proved:

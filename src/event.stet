@@ -1,9 +1,10 @@
 // One line of the log, and what it does to the tank.
-import ./exact { Exact, difference_is_unique }
+import ./exact { Exact, difference_is_unique, equals_compare_alike }
 import ./gauge { Gauge }
 import ./nutrients { Element }
 import ./phrase { Phrase }
 import ./ratio { Ratio }
+import ./refusal { Refusal }
 import ./serving { Serving }
 import ./shelf { Shelf }
 import ./tank { Tank }
@@ -65,6 +66,37 @@ spec fn Loss.fits(self, tank: Tank) -> Bool {
 pub spec fn Event.overfills(self, after: Tank, gauge: Gauge) -> Bool {
   twice = Exact.whole(2 * gauge.fill_mark).times(gauge.liters_per_mark.exact())
   self is :water(_) | :water_to(_) and not after.liters.exact().at_most(twice)
+}
+
+// Refuses water that would overfill the tank, which is likelier to be a slip.
+pub fn Event.check_level(self, tank: Tank, gauge: Gauge) {
+  claim every after: Tank {
+    if @leads(tank, after) { fails == @overfills(after, gauge) }
+  }
+
+  level = match self {
+    :water(liters) => tank.liters.plus(liters)
+    :water_to(liters) => liters
+    :evaporate(_) | :drain(_) | :dose(_) => return
+  }
+
+  full = gauge.fill_level()
+  limit = full.times(Ratio(2))
+  prove every after: Tank {
+    if @leads(tank, after) {
+      @overfills(after, gauge) == not level.exact().at_most(limit.exact())
+    }
+  } by {
+    twice = Exact.whole(2 * gauge.fill_mark).times(gauge.liters_per_mark.exact())
+    equals_compare_alike(level.exact(), limit.exact(), after.liters.exact(), twice)
+  }
+
+  if not level.at_most(limit) {
+    fail Refusal(
+      "this leaves {level.in_full()} L in the tank, which is more than twice its "
+        + "fill level of {full.in_full()} L"
+    )
+  }
 }
 
 pub fn Event.apply(self, edit tank: Tank) {

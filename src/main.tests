@@ -140,12 +140,12 @@ test "a line that makes no sense is pointed out, wherever it is" {
 
 const tank_entry = "tank 40 L marked every 1 L\n"
 
-test "a tank entry changes no report, wherever it stands and however small the tank is" {
+test "a tank entry changes no report, wherever it stands, if the water is within its limit" {
   without = example.utf8_lossy().replace(tank_entry, "")
   lines = without.lines()
   at = each(0..=lines.size)
   if lines.get(at) is some(line) and line.starts_with(" ") { return }
-  text = "{lines[..at].join("\n")}\ntank 5 L marked every 1 L\n{lines[at..].join("\n")}"
+  text = "{lines[..at].join("\n")}\ntank 20 L marked every 1 L\n{lines[at..].join("\n")}"
   expect report.status(Notebook.read(text), none) == report.status(Notebook.read(without), none)
 }
 

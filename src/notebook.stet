@@ -16,7 +16,8 @@ pub type Notebook {
   factors: Factors = Factors(),
   shelf: Shelf = Shelf(),
   pub readonly tank: Tank,
-  pub readonly gauge: Gauge? = none,
+  pub readonly gauge: Gauge?,  // known from the start, since it limits the log above its entry too
+  is_past_tank_entry: Bool = false,
   pub readonly ceilings: List<Ceiling> = [],
   syringe: Syringe? = none,
   pub readonly mix: Mix? = none,
@@ -51,8 +52,9 @@ pub fn Notebook.read(text: Str) -> Notebook {
   }
 
   tank = Tank()
-  var notebook = Notebook { tanks: proof_only([tank]), tank }
-  for at, entry in outline.entries(text) {
+  entries = outline.entries(text)
+  var notebook = Notebook { tanks: proof_only([tank]), tank, gauge: find_gauge(entries) }
+  for at, entry in entries {
     invariant Notebook.read_entry.calls.size == at
     invariant notebook.events == events_read() and notebook.ceilings == ceilings_read()
 
@@ -60,6 +62,18 @@ pub fn Notebook.read(text: Str) -> Notebook {
   }
 
   notebook
+}
+
+// Looks ahead for the first tank entry. A mistake in it is left to be reported in its turn.
+fn find_gauge(entries: [Entry]) -> Gauge? {
+  for entry in entries {
+    var phrase = Phrase(entry.heading.text)
+    if not phrase.accept("tank") { continue }
+    gauge = Gauge.read(edit phrase) catch _ { return none }
+    return if phrase.rest.is_empty() { gauge } else { none }
+  }
+
+  none
 }
 
 fn Notebook.read_entry(edit self, entry: Entry) {
@@ -97,8 +111,9 @@ fn Notebook.read_single_line(edit self, edit phrase: Phrase) {
     if @syringe is not none { fail Refusal("there's a syringe already") }
     @syringe = Syringe.read(edit phrase)
   } else if phrase.accept("tank") {
-    if @gauge is not none { fail Refusal("there's a tank already") }
-    @gauge = Gauge.read(edit phrase)
+    if @is_past_tank_entry { fail Refusal("there's a tank already") }
+    _ = Gauge.read(edit phrase)  // `find_gauge` has its value, so this only checks it.
+    @is_past_tank_entry = true
   } else if phrase.accept("ceiling") {
     @add_ceiling(Ceiling.read(edit phrase, @factors))
   } else {
@@ -129,6 +144,7 @@ fn Notebook.read_date(edit self, edit phrase: Phrase) {
 
 fn Notebook.read_event(edit self, edit phrase: Phrase) {
   event = Event.read(edit phrase, @shelf)
+  if @gauge is some(gauge) { event.check_level(@tank, gauge) }
   event.apply(edit @tank)
   @events = proof_only(@events + [event])
   @tanks = proof_only(@tanks + [@tank])

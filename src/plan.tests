@@ -1,9 +1,11 @@
 // A fresh batch has 100 mg of N for each liter of water. A gram of Salt has 400 mg of Na.
+// A dose of Rain is water that may go above twice the fill level.
 const setup = """
   tank 10 L marked every 1 L
   syringe 10 mL marked every 1 mL
   bottle Grow
     N 50 g/L
+  bottle Rain
   powder Salt
     Na 40%
   mix
@@ -44,12 +46,12 @@ test "water alone is enough if it can dilute what's over" {
 
 test "a drain ends below both the present level and the fill level" {
   (level, grams, mark) = each(("5", 1, 4), ("5.5", 1, 5), ("30", 3, 9))
-  expect plan_for("{setup}ceiling Na 39 ppm\nwater {level} L\ndose {grams} g Salt")
+  expect plan_for("{setup}ceiling Na 39 ppm\ndose {level} L Rain\ndose {grams} g Salt")
     == "down to {mark}, up to 10"
 }
 
 test "a tank that's far above its fill level is left there if it works" {
-  expect plan_for("{setup}water 30 L") == "down to -, up to -"
+  expect plan_for("{setup}dose 30 L Rain") == "down to -, up to -"
 }
 
 test "a ceiling that only cuts the dose calls for a drain too" {

@@ -447,7 +447,7 @@ test "a plan's lines are accepted, give its figures and leave nothing OVER" (
   unit = each("0 L", "0/3 L", "/7 gal", " tsp")
   text = "{change_setup}tank {marks}{unit} marked every 1{unit}\n"
     + "ceiling N 160 ppm\nceiling Na {sodium} ppm\n"
-    + "water {liters} L\ndose {grow} mL Grow\ndose {kelp} mL Kelp\n"
+    + "bottle Rain\ndose {liters} L Rain\ndose {grow} mL Grow\ndose {kelp} mL Kelp\n"
   planned = change_for(text)
   logged = planned.cut_text("add this to the log:\n").1 else ""
   printed = status(Notebook.read(text + logged), none)
