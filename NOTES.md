@@ -1,9 +1,7 @@
 # Notes
 
 ## Open questions
-- What should `--weigh` show for a part that has no density, as the sample notebook's Part A and
-  Part B don't? The ticket asks for each part's weight, but rule 5 forbids a guess. For now that row
-  says `no density` in place of a weight, or `0.0 g` for 0 marks, and the other parts are weighed.
+None.
 
 ## Rules that must always hold
 1. A suggested dose never takes a nutrient above my ceiling, and adds none of one that's over it.

@@ -174,13 +174,27 @@ Numbers look like `2`, `0.5` or `1/4`. Volumes are in mL, L, or US tsp, tbsp, fl
 gal. Weights are in mg, g, kg, wt oz and lb. A rate looks like `2 tsp/gal` or `12 g per 5 gal`.
 The nutrients are N, P, K, Ca, Mg, S, Fe, Mn, Zn, B, Cu, Mo, Cl, Ni, Si, Na, Co, Se, I, V and Al.
 
+## What it doesn't catch
+- **A slip within the ranges above goes unnoticed,** such as `density 2.1 g/mL` for 1.2, or
+  `water to 70 L` for 40. With no `tank` entry, water has no upper limit.
+- **So does a deleted heading.** Its indented lines join the product above.
+- `evaporate to 4 L`, typed for 40 L, is believed, and so is an oxide's factor that's far too small.
+- A part that keeps coming to 0 marks is never made up, so its nutrient can run down.
+- With a coarse syringe and no ceiling, parts that are hard to measure can overfeed another, a little
+  more with each dose.
+- Once a plan is logged, `--change` may ask for another small drain.
+- A nutrient with no ceiling is never marked, however far it is above a fresh batch.
+- Rounding can take nearly half off a very small weight, so use the syringe for those.
+- `drain all` removes nothing from a tank that has dried out. If you scrub it, log some water first.
+
 ## What's proved, and what's only tested
 The arithmetic is in exact fractions. The proofs hold for any notebook, but they start from what was
 read from it. So every rule below relies on these, which are **only tested**:
 - Reading your options and the notebook's lines, with their units, labels, oxide factors, densities,
   ceilings, names and dates.
-- Stopping at a mistake and naming its line. That includes a line that can't be understood, and one
-  that breaks a limit, such as a label of over 100% or a recipe whose liquids don't fit.
+- Stopping at a mistake and naming its line. That includes a line that can't be understood, one under
+  a commented-out heading, and one that breaks a limit, such as a label of over 100% or a recipe
+  whose liquids don't fit.
 - That the mix, syringe and `tank` entry in use are the ones that were read.
 - That the tool finishes without a crash, and with the right exit code.
 
@@ -251,6 +265,7 @@ for no dose is the same either way.
 
 ### Other checks
 One test compares the printed figures with a separate model on generated logs, and each plan with
-what trying drains in the log finds. Another tries damaged notebooks. Two things are checked on
-every call instead of proved: that reducing a fraction leaves no remainder, and that the log accepts
-a plan's drain and water.
+what trying drains in the log finds. Another compares each dose with what trying every amount of
+water finds, and a third tries damaged notebooks. Two things are checked on every call instead of
+proved: that reducing a fraction leaves no remainder, and that the log accepts a plan's drain and
+water.

@@ -1,4 +1,6 @@
 # Reviews
+Both bugs below have since been fixed, and the owner has settled all ten questions. README.md gives
+today's rules, and the limits that remain.
 
 ## 2027-01-07, at cba9431
 One bug, in `--change`. No dose crossed a ceiling, and no weight was wrong for its density.
