@@ -206,7 +206,11 @@ pub fn next_for(mix: Mix, tank: Tank, ceilings: [Ceiling], water: Ratio?) -> Dos
   suggest(mix, tank, ceilings, water else mix.unfed_liters(tank))
 }
 
-pub fn Dose.is_worth_giving(self, mix: Mix) -> Bool { has_main_part(mix, @marks) }
+pub fn Dose.is_worth_giving(self, mix: Mix) -> Bool {
+  claim result == (@marks.get(mix.main_part()) is some(marks) and marks.value() > 0)
+
+  has_main_part(mix, @marks)
+}
 
 // The minor parts alone would barely feed the tank, so they'd be suggested again on every run.
 fn has_main_part(mix: Mix, marks: [Nat]) -> Bool {

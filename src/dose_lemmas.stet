@@ -28,7 +28,6 @@ proof fn empty_dose_fits(mix: Mix, marks: [Nat], tank: Tank, ceilings: [Ceiling]
   require is_usual_mix(mix, marks, Exact.whole(0))
   claim fits(mix, marks, tank, ceilings)
 
-  prove every at, _ in mix.parts { marks[at].value() == 0 }
   prove every element: Element { supplied(mix, marks, element, marks.size).is_zero() } by {
     no_marks_supply_nothing(mix, marks, element, marks.size)
   }
@@ -49,7 +48,6 @@ proof fn fewer_marks_supply_less(
     fewer_marks_supply_less(mix, fewer, more, element, last)
     per_mark = mix.parts[last].per_mark.of(element).exact()
     (low, high) = (Exact.whole(fewer[last].value()), Exact.whole(more[last].value()))
-    times_keeps_order(low, high, per_mark)
     plus_keeps_order(
       supplied(mix, fewer, element, last),
       supplied(mix, more, element, last),
@@ -146,16 +144,11 @@ proof fn dose_is_next(mix: Mix, marks: [Nat], larger: [Nat], next: Exact) {
 
   claim is_next_larger(mix, marks, larger)
 
-  prove next.at_most(next)
   prove every other: [Nat], liters: Exact {
     if is_usual_mix(mix, other, liters) { is_within(other, marks) or is_within(larger, other) }
   } by {
     if next.at_most(liters) {
       less_water_gets_fewer_marks(mix, larger, next, other, liters)
-    } else {
-      prove every at, _ in mix.parts {
-        not gets_more(mix, marks, at, liters) and other[at].value() <= marks[at].value()
-      }
     }
   }
 }

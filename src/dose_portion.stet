@@ -50,6 +50,7 @@ fn cut_portion(mix: Mix, tank: Tank, ceilings: [Ceiling], wanted: Ratio) -> Port
   var liters = Ratio(0), too_much = wanted
   proof empty_dose_fits(mix, marks_for(mix, liters), tank, ceilings)
   loop {
+    // The marks for `liters` fit, and no less water gets them.
     invariant fits(mix, marks_for(mix, liters), tank, ceilings) and mix.is_at_a_mark(liters.exact())
 
     marks = marks_for(mix, liters)
@@ -111,12 +112,8 @@ fn first_stop(mix: Mix, tank: Tank, ceilings: [Ceiling]) -> Ceiling? {
     invariant not is_stopped(mix, tank, ceilings[..at])
 
     per_liter = usual.of(ceiling.element)
-    prove per_liter.exact().equals(mix.usual(ceiling.element, mix.parts.size))
     prove per_liter.exact().is_zero() == mix.usual(ceiling.element, mix.parts.size).is_zero()
-    if not per_liter.is_zero() and ceiling.room_in(tank) is none {
-      prove stops(ceiling, mix, tank)
-      return ceiling
-    }
+    if not per_liter.is_zero() and ceiling.room_in(tank) is none { return ceiling }
   }
 
   none

@@ -144,7 +144,6 @@ pub proof fn whole_is_least(rate: Exact, least: Exact, other: Exact, floor: Int)
       and Exact.whole(floor).at_most(rate.times(other)) {
     least.at_most(other)
   } by {
-    prove rate.times(least).at_most(Exact.whole(floor))
     order_chains(rate.times(least), Exact.whole(floor), rate.times(other))
   }
 }

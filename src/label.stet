@@ -17,8 +17,6 @@ pub fn read_label(edit product: Product, lines: [Line], factors: Factors) {
 
   var listed = Set<Element>()
   for line in lines {
-    invariant if (old product).is_possible() { product.is_possible() }
-
     line.parse((edit phrase) => {
       if phrase.accept("density") { return read_density(edit product, edit phrase) }
       element = read_nutrient(edit product, edit phrase, factors)

@@ -120,12 +120,7 @@ pub fn Mix.round_down(self, liters: Ratio) -> Ratio {
   claim @is_at_a_mark(result.exact())
 
   var least = Ratio(0)
-  for part in @parts {
-    invariant @is_at_a_mark(least.exact())
-
-    least = least.max(part.round_down(liters))
-  }
-
+  for part in @parts { least = least.max(part.round_down(liters)) }
   least
 }
 

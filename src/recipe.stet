@@ -74,7 +74,6 @@ pub fn concentrate(take name: Text, entry: Entry, shelf: Shelf) -> Product {
   for line in entry.details {
     invariant jug.ingredients == servings_read()
     invariant product.per_milligram.is_empty()
-    invariant product.has_possible_density()
     invariant if finished is some(liters) {
       any Phrase.volume returned written { written == liters }
     }
