@@ -218,7 +218,7 @@ fn Model.follow_plan(edit self, water: Liters?) {
     }
   }
 
-  fresh = @printed_with("water 1 L\ndrain all\nwater {fill_liters} L\n", water)
+  fresh = @printed_with("dose 1 L Rain\ndrain all\nwater {fill_liters} L\n", water)
   if named_ceiling(fresh) is some(symbol) {
     expect printed.ends_with(
       "No plan: the {symbol} ceiling would cut the dose even in fresh water.\n"
@@ -308,4 +308,8 @@ test "plans match the model, from a tank that's dry, low, full or overfull" {
   water: Liters? = each(none, 12)
   steps: List<Step> = [:water_to(level), :salt(each(u8(0), 7, 20, 255)), :follow_plan(water)]
   compare_with_model(each(u8(80), 100), 120, steps)
+}
+
+test "a tank at or above twice its fill level, with no plan, matches the model" {
+  compare_with_model(0, 0, [:water(each(30, 31)), :follow_plan(none)])
 }
