@@ -1,3 +1,5 @@
+import server/scenarios { CommandResult, run_command }
+import ./main { with_tool }
 import ./notebook { Notebook }
 import ./outline { Mistake }
 
@@ -85,4 +87,14 @@ test "too much water is named in its turn among other mistakes" {
   expect gauge_in("flush\nwater to 400 L\n{entry}") fails Mistake { line: 1, .. }
   expect gauge_in("water to 400 L\n{entry} or so") fails Mistake { line: 2, .. }
   expect gauge_in("water 40 L\n{entry}\ntank 4 L marked every 1 L") fails Mistake { line: 3, .. }
+}
+
+test "a faulty tank entry sets no limit on the water above it" with scenarios {
+  with_tool(() => {
+    input = "water to 400 L\ndrain 5 L\ntank 40 L marked every 3 L\n"
+    expect run_command("-", input: input) == CommandResult {
+      exit_code: 1,
+      stderr: "lettuce: line 3: the fill level has to be a whole number of marks, from 1 to 1,000\n",
+    }
+  })
 }

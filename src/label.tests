@@ -1,3 +1,5 @@
+import server/scenarios { CommandResult, run_command }
+import ./main { with_tool }
 import ./outline { Mistake, entries }
 import ./product { Form }
 
@@ -84,6 +86,16 @@ test "nutrients by volume count toward 100% once there's a density" {
     line: 4,
     reason: "the nutrients in Grow come to more than 100% of its weight",
   }
+}
+
+test "a liquid that breaks both limits on nutrients is refused by its weight" with scenarios {
+  with_tool(() => {
+    input = "bottle Grow\n  density 1.2 g/mL\n  N 300% w/v\nwater 40 L\n"
+    expect run_command("-", input: input) == CommandResult {
+      exit_code: 1,
+      stderr: "lettuce: line 3: the nutrients in Grow come to more than 100% of its weight\n",
+    }
+  })
 }
 
 test "a density in g/L for g/mL is refused, even if the label is all by weight" {

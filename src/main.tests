@@ -1,7 +1,8 @@
 // These tests run the real main on a simulated machine.
 import server/scenarios { CommandResult, run_command, write_file }
 
-fn with_tool(scene: fn()) { scenarios.run(main, autostart: false, scene) }
+// The tests of each subject use this too, to try that subject through the whole command.
+pub fn with_tool(scene: fn()) { scenarios.run(main, autostart: false, scene) }
 
 test "concentrations are printed in ppm" with scenarios {
   with_tool(() => {
@@ -88,6 +89,46 @@ test "the sample notebook" with scenarios {
       dose 6.8 mL Cal-Mag
 
       """
+  })
+}
+
+test "a notebook in teaspoons and oxides gets a dose in marks" with scenarios {
+  with_tool(() => {
+    input = """
+      syringe 10 mL marked every 0.5 mL
+      oxide K2O is 0.83 K
+      ceiling K2O 100 ppm
+      bottle Grow
+        N 50 ppm at 1 tsp/gal
+        K2O 75 ppm at 1 tsp/gal
+      mix
+        2 tsp/gal Grow
+      2027-01-01 water 40 L
+      2027-01-01 dose 50 mL Grow
+      2027-01-05 evaporate to 36 L
+      2027-01-05 drain 9 L
+      2027-01-05 water to 40 L
+
+      """
+    write_file("tank.txt", input)
+    expect run_command("tank.txt") == CommandResult {
+      stdout: """
+        The tank holds 40 L.
+
+        Nutrient    Now  After dose  Ceiling  (ppm)
+        N         36.00       66.19        -
+        K         44.82       82.40    83.00
+
+        Next dose: the usual mix for 12.1 L of water.
+        The K ceiling cuts it down from 25.56 L.
+
+        Grow  63 marks  (3 full syringes and 3 marks)
+
+        Once it's in the tank, add this to the log:
+        dose 31.5 mL Grow
+
+        """,
+    }
   })
 }
 

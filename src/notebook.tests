@@ -1,3 +1,5 @@
+import server/scenarios { CommandResult, run_command }
+import ./main { with_tool }
 import ./nutrients { Element }
 import ./outline { Mistake }
 
@@ -56,6 +58,16 @@ test "a wrong line is refused by its number" {
   expect after(wrong) fails Mistake { line: 5, .. }
 }
 
+test "a date can't go backward, even past an undated line" with scenarios {
+  with_tool(() => {
+    input = "2027-01-05 water 40 L\nevaporate 2 L\n2027-01-04 water to 40 L\n"
+    expect run_command("-", input: input) == CommandResult {
+      exit_code: 1,
+      stderr: "lettuce: line 3: the log has to be in order, but 2027-01-04 is below 2027-01-05\n",
+    }
+  })
+}
+
 test "a ceiling that couldn't be applied is refused" {
   wrong = each("Nitrogen 200 ppm", "P2O5 100 ppm", "K 200", "K 2%", "n 150 ppm")
   expect after("ceiling N 200 ppm\nceiling {wrong}") fails Mistake { line: 6, .. }
@@ -76,6 +88,16 @@ test "with no density, a dose has to be measured as its label is written" {
   level = if kind == "bottle" and same_way == "10 mL" { "40.01" } else { "40" }
   expect after("{shelf}dose {same_way} Grow") == "{level} L, 4250 mg"
   expect after("{shelf}dose {other_way} Grow") fails Mistake { line: 9, .. }
+}
+
+test "a spoon of a powder with no density is refused" with scenarios {
+  with_tool(() => {
+    input = "powder Epsom salt\n  Mg 9.8%\nwater 40 L\ndose 1 tsp Epsom salt\n"
+    expect run_command("-", input: input) == CommandResult {
+      exit_code: 1,
+      stderr: "lettuce: line 4: Epsom salt has no density, so its volume can't be turned into a weight\n",
+    }
+  })
 }
 
 // This runs from a fluffy powder to well past the heaviest salt.
