@@ -1,10 +1,9 @@
 // Reads the lines of a product's label.
-import ./exact { Exact, equals_compare_alike }
 import ./factors { Factors }
 import ./nutrients { Element }
 import ./outline { Line }
 import ./phrase { Phrase }
-import ./product { Density, Product, fits_in_a_liter, fits_in_a_liter_of_liquid, is_liquid_density }
+import ./product { Product }
 import ./ratio { Ratio }
 import ./refusal { Refusal }
 import ./units { Measure }
@@ -13,7 +12,7 @@ import ./units { Measure }
 data Strength { per: Measure, milligrams: Ratio }
 
 pub fn read_label(edit product: Product, lines: [Line], factors: Factors) {
-  claim if succeeds and (old product).is_possible() { product.is_possible() }
+  claim if succeeds and (old product).is_within_limits() { product.is_within_limits() }
 
   var listed = Set<Element>()
   for line in lines {
@@ -28,47 +27,17 @@ pub fn read_label(edit product: Product, lines: [Line], factors: Factors) {
 }
 
 pub fn read_density(edit product: Product, edit phrase: Phrase) {
-  claim if succeeds { product.is_possible() }
+  claim if succeeds { product.is_within_limits() }
 
   if product.density is not none { fail Refusal("{product.name} has a density already") }
-  written = weight_per_liter(edit phrase)
-  if product.form is :liquid and not is_liquid_density(written) {
-    fail Refusal("a liquid's density has to be from 0.5 to 2.5 g/mL, so check its units")
-  }
-
-  product.density = Density.of(written)
-    else fail Refusal("a density has to be above 0.023 g/mL and at most 23, so check its units")
-  check_weight(product)
-}
-
-// This adds up elements and not oxides, since a true label can have more than 100% of those.
-pub fn check_weight(product: Product) {
-  claim if succeeds { product.has_possible_strength() }
-
-  var share = product.per_milligram.total(Element.all)
-  if product.density is not none {
-    share = product.nutrients_in(units.milligrams(Ratio(1))).total(Element.all)
-  }
-
-  if not share.at_most(Ratio(1)) {
-    fail Refusal("the nutrients in {product.name} come to more than 100% of its weight")
-  }
-
-  in_a_liter = product.per_liter.total(Element.all)
-  spec listed = product.per_liter.sum(Element.all, Element.all.size)
-  spec limit = Exact.whole(2_500_000)
-  proof equals_compare_alike(in_a_liter.exact(), limit, listed, limit)
-  if product.form is :liquid and not fits_in_a_liter_of_liquid(in_a_liter) {
-    fail Refusal("the nutrients in {product.name} come to more than 2.5 g/mL, so check its units")
-  }
-
-  if not fits_in_a_liter(in_a_liter) {
-    fail Refusal("the nutrients in {product.name} come to more than 23 g/mL, so check its units")
-  }
+  density = weight_per_liter(edit phrase)
+  product.form.check_density(density)
+  product.density = density
+  product.check_nutrients()
 }
 
 fn read_nutrient(edit product: Product, edit phrase: Phrase, factors: Factors) -> Element {
-  claim if succeeds and (old product).is_possible() { product.is_possible() }
+  claim if succeeds and (old product).is_within_limits() { product.is_within_limits() }
 
   substance = factors.substance(edit phrase)
   strength = read_strength(edit phrase)
@@ -78,7 +47,7 @@ fn read_nutrient(edit product: Product, edit phrase: Phrase, factors: Factors) -
     :volume => product.per_liter.set(substance.element, milligrams)
   }
 
-  check_weight(product)
+  product.check_nutrients()
   substance.element
 }
 

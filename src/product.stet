@@ -1,5 +1,7 @@
 // What a bottle, a powder or a homemade concentrate holds.
-import ./exact { Exact, sum_grows, zero_adds_nothing }
+part product_limits
+
+import ./exact { Exact, equals_compare_alike, sum_grows, zero_adds_nothing }
 import ./nutrients { Element, Nutrients }
 import ./ratio { Ratio }
 import ./refusal { Refusal }
@@ -7,19 +9,8 @@ import ./units { Amount, Measure }
 
 pub type Form = liquid | powder
 
-// True if a liter of something could weigh this many milligrams. Osmium, the densest, is 22.6 g/mL.
-pub fn fits_in_a_liter(milligrams: Ratio) -> Bool { milligrams.at_most(Ratio(23_000_000)) }
-
-// A bottle or a concentrate has narrower limits than a powder, so a slip of ten times shows.
-pub fn fits_in_a_liter_of_liquid(milligrams: Ratio) -> Bool { milligrams.at_most(Ratio(2_500_000)) }
-
-pub fn is_liquid_density(milligrams: Ratio) -> Bool {
-  Ratio(500_000).at_most(milligrams) and fits_in_a_liter_of_liquid(milligrams)
-}
-
-// In milligrams for each liter. The range spans less than a factor of 1,000, so that g/L written
-// for g/mL always falls outside it.
-pub type Density = Ratio where not it.at_most(Ratio(23_000)) and fits_in_a_liter(it)
+// In milligrams for each liter.
+pub type Density = Ratio where not it.is_zero()
 
 // A label can give some nutrients by weight and others by volume. Each stays as it was given, so
 // that a density is only needed by someone who measures the product the other way.
@@ -39,23 +30,6 @@ pub fn Product.new(take name: Text, form: Form) -> Product {
     per_milligram: Nutrients.empty(),
     per_liter: Nutrients.empty(),
   }
-}
-
-pub spec fn Product.is_possible(self) -> Bool {
-  @has_possible_density() and @has_possible_strength()
-}
-
-// True unless it's a liquid whose density is outside 0.5 to 2.5 g/mL.
-pub spec fn Product.has_possible_density(self) -> Bool {
-  if @form is :liquid and @density is some(density) {
-    Exact.whole(500_000).at_most(density.exact())
-      and density.exact().at_most(Exact.whole(2_500_000))
-  }
-}
-
-// True unless it's a liquid that lists more than 2.5 g/mL of nutrients by volume.
-pub spec fn Product.has_possible_strength(self) -> Bool {
-  @form is :powder or @per_liter.sum(Element.all, Element.all.size).at_most(Exact.whole(2_500_000))
 }
 
 // The amount's weight or volume. It's 0 if finding it would take a density that the product lacks.

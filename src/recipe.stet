@@ -1,6 +1,6 @@
 // Makes a homemade concentrate from the lines of its recipe.
 import ./exact { Exact, equality_chains, sum_grows }
-import ./label { check_weight, read_density }
+import ./label { read_density }
 import ./nutrients { Element }
 import ./outline { Entry }
 import ./phrase { Phrase }
@@ -64,7 +64,7 @@ pub fn concentrate(take name: Text, entry: Entry, shelf: Shelf) -> Product {
   // It has no density unless its own recipe gives one.
   claim if succeeds and read_density never called { result.density is none }
 
-  claim if succeeds { result.is_possible() }
+  claim if succeeds { result.is_within_limits() }
 
   // No line is passed over.
   claim if succeeds { lines_read() == entry.details.size }
@@ -109,6 +109,6 @@ pub fn concentrate(take name: Text, entry: Entry, shelf: Shelf) -> Product {
     )
   }
 
-  check_weight(product) catch refusal { fail entry.heading.mistake(refusal.reason) }
+  product.check_nutrients() catch refusal { fail entry.heading.mistake(refusal.reason) }
   product
 }

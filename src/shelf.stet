@@ -44,7 +44,7 @@ pub fn Shelf.add_concentrate(edit self, entry: Entry) {
 }
 
 fn Shelf.add(edit self, take product: Product) {
-  proved require product.is_possible()
+  proved require product.is_within_limits()
 
   key = key_of(product.name)
   @by_name[key] = product
