@@ -35,14 +35,11 @@ pub fn Ceiling.read(edit phrase: Phrase, factors: Factors) -> Ceiling {
   Ceiling { element: substance.element, ppm: ppm.times(substance.share) }
 }
 
-// Returns the milligrams that still fit under the ceiling, or none if the tank is over it.
-pub fn Ceiling.room_in(self, tank: Tank) -> Ratio? {
-  claim (result is not none) == tank.weight(@element).at_most(@capacity(tank))
-  claim if result is some(room) {
-    room.exact().plus(tank.weight(@element)).equals(@capacity(tank))
-  }
+// True if the tank is over the ceiling already, which a report marks as OVER.
+pub fn Ceiling.is_exceeded_in(self, tank: Tank) -> Bool {
+  claim result == not @holds_in(tank)
 
-  @ppm.times(tank.liters).minus(tank.nutrients.of(@element))
+  not tank.nutrients.of(@element).at_most(@ppm.times(tank.liters))
 }
 
 // A tank that's over the ceiling has room only for none of its element.

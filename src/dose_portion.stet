@@ -113,7 +113,7 @@ fn first_stop(mix: Mix, tank: Tank, ceilings: [Ceiling]) -> Ceiling? {
 
     per_liter = usual.of(ceiling.element)
     prove per_liter.exact().is_zero() == mix.usual(ceiling.element, mix.parts.size).is_zero()
-    if not per_liter.is_zero() and ceiling.room_in(tank) is none { return ceiling }
+    if not per_liter.is_zero() and ceiling.is_exceeded_in(tank) { return ceiling }
   }
 
   none

@@ -128,7 +128,7 @@ fn works(notebook: Notebook, tank: Tank, water: Ratio?) -> Bool {
     result == (is_clear and next.portion.limit is none)
   }
 
-  if notebook.ceilings.any(ceiling => ceiling.room_in(tank) is none) { return false }
+  if notebook.ceilings.any(ceiling => ceiling.is_exceeded_in(tank)) { return false }
   mix = notebook.mix else return true
   not dose.is_limited(mix, tank, notebook.ceilings, water else mix.unfed_liters(tank))
 }

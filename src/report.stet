@@ -148,7 +148,7 @@ fn nutrient_row(element: Element, notebook: Notebook, after: Tank?) -> List<Text
   var row: List<Text> = [element.symbol, ppm_text(notebook.tank.ppm(element))]
   if after is some(tank) { row.push(ppm_text(tank.ppm(element))) }
   row.push(ppm_text(ceiling?.ppm))
-  if ceiling is some(limit) and limit.room_in(notebook.tank) is none { row.push("OVER") }
+  if ceiling is some(limit) and limit.is_exceeded_in(notebook.tank) { row.push("OVER") }
   row
 }
 
