@@ -155,7 +155,7 @@ proof fn dose_is_next(mix: Mix, marks: [Nat], larger: [Nat], next: Exact) {
 
 // Any larger dose has at least the marks of the next larger one, which breaks a ceiling.
 proof fn nothing_larger_fits(given: Dose, mix: Mix, tank: Tank, ceilings: [Ceiling]) {
-  require given.is_enough(mix, tank, ceilings, given.wanted)
+  require given.is_justified(mix, tank, ceilings, given.wanted)
   require is_due(mix, given.wanted), not is_stopped(mix, tank, ceilings)
   claim given.is_largest(mix, tank, ceilings)
 

@@ -27,7 +27,7 @@ pub fn status(notebook: Notebook, water: Ratio?, weigh: Bool = false) -> Text {
     wanted = water else mix.unfed_liters(notebook.tank)
     any next: Dose {
       next.is_safe(mix, notebook.tank, notebook.ceilings)
-        and next.is_enough(mix, notebook.tank, notebook.ceilings, wanted)
+        and next.is_justified(mix, notebook.tank, notebook.ceilings, wanted)
         and next.wanted == wanted
         and result == with_dose(notebook, mix, next, weigh)
     }
