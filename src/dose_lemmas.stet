@@ -114,7 +114,7 @@ proof fn cut_dose_is_smaller(
 }
 
 proof fn water_is_least(mix: Mix, marks: [Nat], liters: Exact) {
-  require is_usual_mix(mix, marks, liters), mix.is_at_a_mark(liters)
+  require is_usual_mix(mix, marks, liters), is_at_a_mark(mix, liters)
   claim is_least_water(mix, marks, liters)
 
   prove every other: Exact {

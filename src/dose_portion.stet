@@ -51,7 +51,8 @@ fn cut_portion(mix: Mix, tank: Tank, ceilings: [Ceiling], wanted: Ratio) -> Port
   proof empty_dose_fits(mix, marks_for(mix, liters), tank, ceilings)
   loop {
     // The marks for `liters` fit, and no less water gets them.
-    invariant fits(mix, marks_for(mix, liters), tank, ceilings) and mix.is_at_a_mark(liters.exact())
+    invariant fits(mix, marks_for(mix, liters), tank, ceilings)
+      and is_at_a_mark(mix, liters.exact())
 
     marks = marks_for(mix, liters)
     next = water_for_more(mix, marks)
@@ -62,7 +63,7 @@ fn cut_portion(mix: Mix, tank: Tank, ceilings: [Ceiling], wanted: Ratio) -> Port
       return Portion { liters, limit }
     }
 
-    middle = mix.round_down(next.plus(too_much).over(Ratio(2)))
+    middle = water_for_same(mix, next.plus(too_much).over(Ratio(2)))
     if first_broken(mix, marks_for(mix, middle), tank, ceilings) is none {
       liters = middle
     } else {
@@ -75,6 +76,15 @@ fn marks_for(mix: Mix, liters: Ratio) -> List<Nat> {
   claim is_usual_mix(mix, result, liters.exact())
 
   mix.parts.map(part => part.marks_per_liter.times(liters).floor())
+}
+
+// Returns the least water that gets the same whole marks of each part as `liters` does.
+fn water_for_same(mix: Mix, liters: Ratio) -> Ratio {
+  claim is_at_a_mark(mix, result.exact())
+
+  var least = Ratio(0)
+  for part in mix.parts { least = least.max(part.round_down(liters)) }
+  least
 }
 
 // Returns the least water for which some part gets one more than these marks.

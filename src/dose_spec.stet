@@ -86,6 +86,13 @@ pub spec fn Dose.is_safe(self, mix: Mix, tank: Tank, ceilings: [Ceiling]) -> Boo
     and every ceiling in ceilings { ceiling.is_respected(tank, @tank_after) }
 }
 
+// True if this is no water, or just what whole marks of one of the parts feed.
+spec fn is_at_a_mark(mix: Mix, liters: Exact) -> Bool {
+  liters.is_zero() or any part in mix.parts {
+    not part.marks_per_liter.exact().is_zero() and part.can_feed(liters)
+  }
+}
+
 // True if no less water than `liters` gets these marks.
 pub spec fn is_least_water(mix: Mix, marks: [Nat], liters: Exact) -> Bool {
   every other: Exact {

@@ -96,6 +96,24 @@ fn Part.of(product: Product, rate: Amount, syringe: Syringe) -> Part {
   }
 }
 
+// True if a whole number of marks is just right for this much water.
+pub spec fn Part.can_feed(self, liters: Exact) -> Bool {
+  @marks_per_liter.exact().times(liters).is_whole()
+}
+
+// Returns the most of this water that a whole number of marks feeds.
+pub fn Part.round_down(self, liters: Ratio) -> Ratio {
+  require not @marks_per_liter.is_zero()
+  claim @can_feed(result.exact()) and result.exact().at_most(liters.exact())
+  claim every other: Exact {
+    if @can_feed(other) and other.at_most(liters.exact()) { other.at_most(result.exact()) }
+  }
+
+  marks = @marks_per_liter.times(liters).floor()
+  proof floor_is_largest(@marks_per_liter.exact(), liters.exact(), marks.value())
+  Ratio.whole(marks).over(@marks_per_liter)
+}
+
 // The milligrams of an element that the part supplies to a liter of water.
 spec fn Part.usual(self, element: Element) -> Exact {
   @per_mark.of(element).exact().times(@marks_per_liter.exact())

@@ -24,18 +24,6 @@ spec fn Mix.is_short(self, tank: Tank, element: Element, liters: Exact) -> Bool 
   fed.plus(liters).at_most(tank.liters.exact())
 }
 
-// True if a whole number of marks is just right for this much water.
-spec fn Part.can_feed(self, liters: Exact) -> Bool {
-  @marks_per_liter.exact().times(liters).is_whole()
-}
-
-// True if this is no water, or just what whole marks of one of the parts feed.
-pub spec fn Mix.is_at_a_mark(self, liters: Exact) -> Bool {
-  liters.is_zero() or any part in @parts {
-    not part.marks_per_liter.exact().is_zero() and part.can_feed(liters)
-  }
-}
-
 // True if the tank is short by `liters` or more, and whole marks of its main source feed just that
 // water.
 spec fn Mix.calls_for(self, tank: Tank, element: Element, liters: Exact) -> Bool {
@@ -113,28 +101,6 @@ fn Mix.main_source(self, element: Element) -> Int {
   claim @is_main_source(result, element)
 
   first_heaviest(@parts.map(part => part.per_mark.of(element).times(part.marks_per_liter)))
-}
-
-// Returns the least water that gets the same whole marks of each part as `liters` does.
-pub fn Mix.round_down(self, liters: Ratio) -> Ratio {
-  claim @is_at_a_mark(result.exact())
-
-  var least = Ratio(0)
-  for part in @parts { least = least.max(part.round_down(liters)) }
-  least
-}
-
-// Returns the most of this water that a whole number of marks feeds.
-fn Part.round_down(self, liters: Ratio) -> Ratio {
-  require not @marks_per_liter.is_zero()
-  claim @can_feed(result.exact()) and result.exact().at_most(liters.exact())
-  claim every other: Exact {
-    if @can_feed(other) and other.at_most(liters.exact()) { other.at_most(result.exact()) }
-  }
-
-  marks = @marks_per_liter.times(liters).floor()
-  proof floor_is_largest(@marks_per_liter.exact(), liters.exact(), marks.value())
-  Ratio.whole(marks).over(@marks_per_liter)
 }
 
 // Returns the liters at the usual strength that hold `milligrams`, of which the mix gives `usual`
