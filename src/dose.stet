@@ -11,9 +11,6 @@ import ./nutrients { Element, Nutrients }
 import ./ratio { Ratio }
 import ./tank { Tank }
 
-// How many liters of water a dose feeds, and the ceiling that kept it from feeding more, if any.
-pub data Portion { liters: Ratio, limit: Ceiling? }
-
 pub data Dose {
   wanted: Ratio,  // the liters of water that it would feed with no ceilings
   portion: Portion,
@@ -26,7 +23,7 @@ pub fn next_for(mix: Mix, tank: Tank, ceilings: [Ceiling], water: Ratio?) -> Dos
   claim result.wanted == (water else mix.unfed_liters(tank))
   claim result.is_safe(mix, tank, ceilings)
   claim result.is_justified(mix, tank, ceilings, result.wanted)
-  claim (result.portion.limit is not none) == is_limited(mix, tank, ceilings, result.wanted)
+  claim (result.portion.limit() is not none) == is_limited(mix, tank, ceilings, result.wanted)
   claim every ceiling in ceilings {
     if ceiling.holds_in(tank) { ceiling.holds_in(result.tank_after) }
   } by {
@@ -34,7 +31,7 @@ pub fn next_for(mix: Mix, tank: Tank, ceilings: [Ceiling], water: Ratio?) -> Dos
   }
 
   // No ceiling is blamed when there would be no dose without any.
-  claim if result.portion.limit is not none { is_due(mix, result.wanted) }
+  claim if result.portion.limit() is not none { is_due(mix, result.wanted) }
 
   // Unless a nutrient of the mix is over its ceiling, a dose that's due is the largest that fits.
   claim if is_due(mix, result.wanted) and not is_stopped(mix, tank, ceilings) {
@@ -66,10 +63,10 @@ fn suggest(mix: Mix, tank: Tank, ceilings: [Ceiling], wanted: Ratio) -> Dose {
   claim result.wanted == wanted
   claim result.is_safe(mix, tank, ceilings)
   claim result.is_justified(mix, tank, ceilings, wanted)
-  claim (result.portion.limit is not none) == is_limited(mix, tank, ceilings, wanted)
+  claim (result.portion.limit() is not none) == is_limited(mix, tank, ceilings, wanted)
 
   portion = largest_portion(mix, tank, ceilings, wanted)
-  marks = marks_for(mix, portion.liters)
+  marks = marks_for(mix, portion.liters())
   tank_after = poured(mix, marks, tank)
   prove every ceiling in ceilings { ceiling.is_respected(tank, tank_after) } by {
     allowed_dose_respects_ceiling(

@@ -22,7 +22,7 @@ fn dose_with(lines: Str) -> Text {
   notebook = Notebook.read(setup + lines)
   mix = notebook.mix else panic("the setup has a mix")
   dose = suggest(mix, notebook.tank, notebook.ceilings, Ratio(10))
-  "{dose.marks[0]} {dose.marks[1]} {dose.portion.limit?.element.symbol else "-"}"
+  "{dose.marks[0]} {dose.marks[1]} {dose.portion.limit()?.element.symbol else "-"}"
 }
 
 test "a dose may reach a ceiling exactly, but not pass it by a hair" {

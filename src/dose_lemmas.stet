@@ -159,7 +159,7 @@ proof fn nothing_larger_fits(given: Dose, mix: Mix, tank: Tank, ceilings: [Ceili
   require is_due(mix, given.wanted), not is_stopped(mix, tank, ceilings)
   claim given.is_largest(mix, tank, ceilings)
 
-  fed = given.portion.liters.exact()
+  fed = given.portion.liters().exact()
   prove every other: [Nat], liters: Exact {
     if liters.at_most(given.wanted.exact())
         and is_usual_mix(mix, other, liters)
@@ -167,7 +167,7 @@ proof fn nothing_larger_fits(given: Dose, mix: Mix, tank: Tank, ceilings: [Ceili
       is_within(other, given.marks)
     }
   } by {
-    if given.portion.limit is none {
+    if given.portion is :whole(_) {
       less_water_gets_fewer_marks(mix, other, liters, given.marks, fed)
     } else {
       prove every larger: [Nat] {

@@ -1,51 +1,71 @@
 // How much of the water that's wanted the ceilings let a dose feed.
 part of dose
 
-// True if a ceiling cuts or stops the dose for `wanted` liters. A plan asks this for each of the
-// tank's marks, so it doesn't search for how much would fit.
-pub fn is_limited(mix: Mix, tank: Tank, ceilings: [Ceiling], wanted: Ratio) -> Bool {
+pub type Portion =
+  | none_due  // The main part would come to 0 marks even with no ceilings.
+  | stopped(over: Ceiling)  // A nutrient of the mix is over this ceiling already.
+  | cut(liters: Ratio, limit: Ceiling)  // The next larger dose would break this ceiling.
+  | whole(liters: Ratio)
+
+// Returns the liters of water that the dose feeds.
+pub fn Portion.liters(self) -> Ratio {
+  match self {
+    :none_due | :stopped(_) => Ratio(0)
+    :cut(liters, _) | :whole(liters) => liters
+  }
+}
+
+// Returns the ceiling that cuts or stops the dose.
+pub fn Portion.limit(self) -> Ceiling? {
+  match self {
+    :stopped(ceiling) | :cut(_, ceiling) => ceiling
+    :none_due | :whole(_) => none
+  }
+}
+
+// What can be told from the whole dose, without a search for how much of it would fit.
+type Verdict = none_due | stopped(over: Ceiling) | too_large | fits
+
+fn judge(mix: Mix, tank: Tank, ceilings: [Ceiling], wanted: Ratio) -> Verdict {
   whole = marks_for(mix, wanted)
-  has_main_part(mix, whole)
-    and (first_stop(mix, tank, ceilings) is not none
-      or first_broken(mix, whole, tank, ceilings) is not none)
+  if not has_main_part(mix, whole) { return :none_due }
+  if first_stop(mix, tank, ceilings) is some(over) { return :stopped(over) }
+  if first_broken(mix, whole, tank, ceilings) is none { :fits } else { :too_large }
+}
+
+// True if a ceiling cuts or stops the dose for `wanted` liters. A plan asks this for each of the
+// tank's marks, so it mustn't search.
+pub fn is_limited(mix: Mix, tank: Tank, ceilings: [Ceiling], wanted: Ratio) -> Bool {
+  judge(mix, tank, ceilings, wanted) is :stopped(_) | :too_large
 }
 
 fn largest_portion(mix: Mix, tank: Tank, ceilings: [Ceiling], wanted: Ratio) -> Portion {
-  claim fits(mix, marks_for(mix, result.liters), tank, ceilings)
-  claim result.liters.exact().at_most(wanted.exact())
-  claim result.is_explained(mix, marks_for(mix, result.liters), tank, ceilings, wanted)
-  claim (result.limit is not none) == is_limited(mix, tank, ceilings, wanted)
+  claim fits(mix, marks_for(mix, result.liters()), tank, ceilings)
+  claim result.liters().exact().at_most(wanted.exact())
+  claim result.is_explained(mix, marks_for(mix, result.liters()), tank, ceilings, wanted)
+  claim (result.limit() is not none) == is_limited(mix, tank, ceilings, wanted)
 
   proof empty_dose_fits(mix, marks_for(mix, Ratio(0)), tank, ceilings)
-  whole = marks_for(mix, wanted)
-  if not has_main_part(mix, whole) { return Portion { liters: Ratio(0), limit: none } }
-  if first_stop(mix, tank, ceilings) is some(over) {
-    return Portion { liters: Ratio(0), limit: over }
+  match judge(mix, tank, ceilings, wanted) {
+    :none_due => :none_due
+    :stopped(over) => :stopped(over)
+    :fits => :whole(wanted)
+    :too_large => {
+      (liters, limit) = cut_to_fit(mix, tank, ceilings, wanted)
+      spec whole = marks_for(mix, wanted)
+      proof cut_dose_is_smaller(mix, marks_for(mix, liters), whole, wanted.exact(), tank, ceilings)
+      :cut(liters, limit)
+    }
   }
-
-  if first_broken(mix, whole, tank, ceilings) is none {
-    return Portion { liters: wanted, limit: none }
-  }
-
-  portion = cut_portion(mix, tank, ceilings, wanted)
-  proof cut_dose_is_smaller(
-    mix,
-    marks_for(mix, portion.liters),
-    whole,
-    wanted.exact(),
-    tank,
-    ceilings,
-  )
-  portion
 }
 
+// Returns the water for the largest dose that fits, and the ceiling that the next one would break.
 // The marks for `wanted` liters mustn't fit. There can be any number of marks, so this halves the
 // gap between water that fits and water that doesn't.
-fn cut_portion(mix: Mix, tank: Tank, ceilings: [Ceiling], wanted: Ratio) -> Portion {
-  claim fits(mix, marks_for(mix, result.liters), tank, ceilings)
-  claim result.limit is some(limit)
-    and is_cut_by(limit, mix, marks_for(mix, result.liters), tank, ceilings)
-  claim is_least_water(mix, marks_for(mix, result.liters), result.liters.exact())
+fn cut_to_fit(mix: Mix, tank: Tank, ceilings: [Ceiling], wanted: Ratio) -> (Ratio, Ceiling) {
+  claim fits(mix, marks_for(mix, result.0), tank, ceilings)
+  claim is_cut_by(result.1, mix, marks_for(mix, result.0), tank, ceilings)
+  claim is_least_water(mix, marks_for(mix, result.0), result.0.exact())
 
   var liters = Ratio(0), too_much = wanted
   proof empty_dose_fits(mix, marks_for(mix, liters), tank, ceilings)
@@ -60,7 +80,7 @@ fn cut_portion(mix: Mix, tank: Tank, ceilings: [Ceiling], wanted: Ratio) -> Port
     if first_broken(mix, larger, tank, ceilings) is some(limit) {
       proof water_is_least(mix, marks, liters.exact())
       proof dose_is_next(mix, marks, larger, next.exact())
-      return Portion { liters, limit }
+      return (liters, limit)
     }
 
     middle = water_for_same(mix, next.plus(too_much).over(Ratio(2)))

@@ -147,17 +147,18 @@ pub spec fn Portion.is_explained(
   ceilings: [Ceiling],
   wanted: Ratio,
 ) -> Bool {
-  if not is_due(mix, wanted) { return @liters.exact().is_zero() and @limit is none }
-  if is_stopped(mix, tank, ceilings) {
-    return @liters.exact().is_zero()
-      and @limit is some(over)
-      and stops_first(over, mix, tank, ceilings)
+  liters = @liters().exact()
+  can_go_ahead = is_due(mix, wanted) and not is_stopped(mix, tank, ceilings)
+  match self {
+    :none_due => not is_due(mix, wanted) and liters.is_zero()
+    :stopped(over) =>
+      is_due(mix, wanted) and liters.is_zero() and stops_first(over, mix, tank, ceilings)
+    :whole(_) => can_go_ahead and @liters() == wanted
+    :cut(_, limit) => can_go_ahead
+      and not is_usual_mix(mix, marks, wanted.exact())
+      and is_least_water(mix, marks, liters)
+      and is_cut_by(limit, mix, marks, tank, ceilings)
   }
-
-  limit = @limit else return @liters == wanted
-  not is_usual_mix(mix, marks, wanted.exact())
-    and is_least_water(mix, marks, @liters.exact())
-    and is_cut_by(limit, mix, marks, tank, ceilings)
 }
 
 // True if the dose is the usual mix, for less water than was wanted only as a ceiling explains.
@@ -168,7 +169,7 @@ pub spec fn Dose.is_justified(
   ceilings: [Ceiling],
   wanted: Ratio,
 ) -> Bool {
-  liters = @portion.liters.exact()
+  liters = @portion.liters().exact()
   is_usual_mix(mix, @marks, liters)
     and liters.at_most(wanted.exact())
     and @portion.is_explained(mix, @marks, tank, ceilings, wanted)

@@ -125,7 +125,7 @@ fn works(notebook: Notebook, tank: Tank, water: Ratio?) -> Bool {
   claim if notebook.mix is none or not is_clear { result == is_clear }
   claim if notebook.mix is some(mix)
       and dose.next_for(mix, tank, notebook.ceilings, water) returns next {
-    result == (is_clear and next.portion.limit is none)
+    result == (is_clear and next.portion.limit() is none)
   }
 
   if notebook.ceilings.any(ceiling => ceiling.is_exceeded_in(tank)) { return false }
@@ -135,7 +135,7 @@ fn works(notebook: Notebook, tank: Tank, water: Ratio?) -> Bool {
 
 // Returns the ceiling that would cut or stop the dose for this tank.
 fn limit_in(notebook: Notebook, tank: Tank, water: Ratio?) -> Ceiling? {
-  dose.next_for(try notebook.mix, tank, notebook.ceilings, water).portion.limit
+  dose.next_for(try notebook.mix, tank, notebook.ceilings, water).portion.limit()
 }
 
 // Returns the ceiling that would cut or stop the dose even in plain water at the fill level.

@@ -153,7 +153,7 @@ fn nutrient_row(element: Element, notebook: Notebook, after: Tank?) -> List<Text
 }
 
 fn why_none(mix: Mix, next: Dose) -> Text {
-  if next.portion.limit is some(ceiling) {
+  if next.portion.limit() is some(ceiling) {
     "the {ceiling.element.symbol} ceiling leaves too little room"
   } else if next.wanted.is_zero() {
     "the tank is at or above the usual strength"
@@ -163,8 +163,8 @@ fn why_none(mix: Mix, next: Dose) -> Text {
 }
 
 fn summary(next: Dose) -> Text {
-  line = "Next dose: the usual mix for {liters_text(next.portion.liters)} of water.\n"
-  ceiling = next.portion.limit else return line
+  line = "Next dose: the usual mix for {liters_text(next.portion.liters())} of water.\n"
+  :cut(_, ceiling) = next.portion else return line
   "{line}The {ceiling.element.symbol} ceiling cuts it down from {liters_text(next.wanted)}.\n"
 }
 
