@@ -11,13 +11,13 @@ import ./refusal { Refusal }
 import ./shelf { Shelf }
 import ./syringe { Syringe }
 import ./tank { Tank }
+import ./tank_entry { TankEntry }
 
 pub type Notebook {
   factors: Factors = Factors(),
   shelf: Shelf = Shelf(),
   pub readonly tank: Tank,
   pub readonly gauge: Gauge?,  // known from the start, since it limits the log above its entry too
-  is_past_tank_entry: Bool = false,
   pub readonly ceilings: List<Ceiling> = [],
   syringe: Syringe? = none,
   pub readonly mix: Mix? = none,
@@ -42,7 +42,7 @@ spec fn ceilings_read() -> [Ceiling] { Ceiling.read.calls.filter_map(call => cal
 
 pub fn Notebook.read(text: Str) -> Notebook {
   // Each entry is read once, in order, and no event or ceiling is dropped.
-  claim before Notebook.read_entry(_, entry) {
+  claim before Notebook.read_entry(_, entry, _) {
     any outline.entries(_) returned entries { entries.get(Notebook.read_entry.calls.size) == entry }
   }
 
@@ -53,30 +53,19 @@ pub fn Notebook.read(text: Str) -> Notebook {
 
   tank = Tank()
   entries = outline.entries(text)
-  var notebook = Notebook { tanks: proof_only([tank]), tank, gauge: find_gauge(entries) }
+  first_tank = TankEntry.read_first(entries)
+  var notebook = Notebook { tanks: proof_only([tank]), tank, gauge: first_tank.gauge() }
   for at, entry in entries {
     invariant Notebook.read_entry.calls.size == at
     invariant notebook.events == events_read() and notebook.ceilings == ceilings_read()
 
-    notebook.read_entry(entry)
+    notebook.read_entry(entry, first_tank)
   }
 
   notebook
 }
 
-// Looks ahead for the first tank entry. A mistake in it is left to be reported in its turn.
-fn find_gauge(entries: [Entry]) -> Gauge? {
-  for entry in entries {
-    var phrase = Phrase(entry.heading.text)
-    if not phrase.accept("tank") { continue }
-    gauge = Gauge.read(edit phrase) catch _ { return none }
-    return if phrase.rest.is_empty() { gauge } else { none }
-  }
-
-  none
-}
-
-fn Notebook.read_entry(edit self, entry: Entry) {
+fn Notebook.read_entry(edit self, entry: Entry, first_tank: TankEntry) {
   claim if succeeds { @events == old @events + events_read() }
   claim if succeeds { @ceilings == old @ceilings + ceilings_read() }
 
@@ -86,7 +75,12 @@ fn Notebook.read_entry(edit self, entry: Entry) {
     "concentrate" => @shelf.add_concentrate(entry)
     "mix" => @read_mix(entry)
     else => {
-      entry.heading.parse((edit phrase) => @read_single_line(edit phrase))
+      if not first_tank.is_at(entry.heading) {
+        entry.heading.parse((edit phrase) => @read_single_line(edit phrase))
+      } else if first_tank is :faulty(mistake) {
+        fail mistake
+      }
+
       if entry.details.first() is some(line) {
         line.check_heading()
         fail line.mistake("this line is indented, but isn't part of a label, a recipe or a mix")
@@ -111,9 +105,7 @@ fn Notebook.read_single_line(edit self, edit phrase: Phrase) {
     if @syringe is not none { fail Refusal("there's a syringe already") }
     @syringe = Syringe.read(edit phrase)
   } else if phrase.accept("tank") {
-    if @is_past_tank_entry { fail Refusal("there's a tank already") }
-    _ = Gauge.read(edit phrase)  // `find_gauge` has its value, so this only checks it.
-    @is_past_tank_entry = true
+    fail Refusal("there's a tank already")  // The first tank entry never gets here.
   } else if phrase.accept("ceiling") {
     @add_ceiling(Ceiling.read(edit phrase, @factors))
   } else {
