@@ -5,7 +5,7 @@ import ./event { Event }
 import ./factors { Factors }
 import ./gauge { Gauge }
 import ./mix { Mix }
-import ./outline { Entry, Line }
+import ./outline { Entry }
 import ./phrase { Phrase }
 import ./refusal { Refusal }
 import ./shelf { Shelf }
@@ -82,8 +82,7 @@ fn Notebook.read_entry(edit self, entry: Entry, first_tank: TankEntry) {
       }
 
       if entry.details.first() is some(line) {
-        line.check_heading()
-        fail line.mistake("this line is indented, but isn't part of a label, a recipe or a mix")
+        line.refuse_indent("isn't part of a label, a recipe or a mix")
       }
     }
   }

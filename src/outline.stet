@@ -17,22 +17,26 @@ pub data Mistake { line: Int, reason: Text }
 
 pub fn Line.mistake(self, take reason: Text) -> Mistake { Mistake { line: @number, reason } }
 
-// A line whose heading is commented out would otherwise count as part of the entry above.
-pub fn Line.check_heading(self) {
-  comment = @lost_heading else return
-  fail @mistake(
-    "this line is indented, but line {comment} looks like a heading that's commented out. "
-      + "Comment this line out too, or indent that comment"
-  )
-}
-
 // Passes the line to `reader`, which has to use all of it.
 pub fn Line.parse<T>(self, reader: fn(edit Phrase) -> T fails Refusal) -> T {
-  @check_heading()
+  // A line whose heading is commented out would otherwise count as part of the entry above.
+  if @lost_heading is some(comment) {
+    fail @mistake(
+      "this line is indented, but line {comment} looks like a heading that's commented out. "
+        + "Comment this line out too, or indent that comment"
+    )
+  }
+
   var phrase = Phrase(@text)
   value = reader(edit phrase) catch refusal { fail @mistake(refusal.reason) }
   phrase.end() catch refusal { fail @mistake(refusal.reason) }
   value
+}
+
+// Refuses an indented line that no entry takes. It's parsed like any other line, so that a
+// commented-out heading is the reason given if there is one.
+pub fn Line.refuse_indent(self, reason: Str) {
+  @parse((edit _phrase) => { fail Refusal("this line is indented, but {reason}") })
 }
 
 pub fn entries(notebook: Str) -> List<Entry> {
@@ -50,11 +54,10 @@ pub fn entries(notebook: Str) -> List<Entry> {
 
     line = Line { number, text, lost_heading }
     if found.is_empty() {
-      line.check_heading()
-      fail line.mistake("this line is indented, but there's nothing above it")
+      line.refuse_indent("there's nothing above it")
+    } else {
+      found[found.size - 1].details.push(line)
     }
-
-    found[found.size - 1].details.push(line)
   }
 
   found
