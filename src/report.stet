@@ -17,72 +17,108 @@ import ./ratio { Ratio }
 import ./syringe { Syringe }
 import ./tank { Tank }
 
-const log_heading = "Once it's in the tank, add this to the log:\n"
 const no_mix = "the notebook has no mix"
+
+table Wording | after_title: Str | log_heading: Str {
+  dose        | "After dose"     | "Once it's in the tank, add this to the log:\n"
+  change      | "After change"   | "Once it's done, add this to the log:\n"
+}
+
+// What a report has her do before the dose. This is all that sets a water change's layout apart.
+data Preparation {
+  wording: Wording,
+  sentences: Text = "",
+  log_lines: Text = "",
+  tank_after: Tank? = none,  // none if there's nothing to do
+}
+
+const no_preparation = Preparation { wording: :dose }
 
 // Returns the concentrations and the next dose, which is for `water` liters if that's given.
 pub fn status(notebook: Notebook, water: Ratio?, weigh: Bool = false) -> Text {
-  // The dose that's reported keeps to all of the notebook's ceilings, and is cut by nothing else.
-  claim if notebook.mix is some(mix) and not notebook.tank.liters.is_zero() {
-    wanted = water else mix.unfed_liters(notebook.tank)
-    any next: Dose {
-      next.is_safe(mix, notebook.tank, notebook.ceilings)
-        and next.is_justified(mix, notebook.tank, notebook.ceilings, wanted)
-        and next.wanted == wanted
-        and result == with_dose(notebook, mix, next, weigh)
-    }
-  } else {
-    with_dose never called and any reason: Text { result == without_dose(notebook, reason) }
-  }
-
-  // It's the same dose with or without `weigh`.
+  // The dose that's reported is the same with or without `weigh`. It keeps to all of the notebook's
+  // ceilings, and is cut by nothing else.
   claim if notebook.mix is some(mix) and not notebook.tank.liters.is_zero() {
     next = dose.next_for(mix, notebook.tank, notebook.ceilings, water)
-    result == with_dose(notebook, mix, next, weigh)
+    next.wanted == (water else mix.unfed_liters(notebook.tank))
+      and next.is_safe(mix, notebook.tank, notebook.ceilings)
+      and next.is_justified(mix, notebook.tank, notebook.ceilings, next.wanted)
+      and result == with_dose(notebook, no_preparation, mix, next, weigh)
+  } else {
+    with_dose never called
+      and any reason: Text { result == without_dose(notebook, no_preparation, reason) }
   }
 
   tank = notebook.tank
-  mix = notebook.mix else return without_dose(notebook, no_mix)
-  if tank.liters.is_zero() { return without_dose(notebook, "add water first") }
+  mix = notebook.mix else return without_dose(notebook, no_preparation, no_mix)
+  if tank.liters.is_zero() {
+    return without_dose(notebook, no_preparation, "add water first")
+  }
 
-  with_dose(notebook, mix, dose.next_for(mix, tank, notebook.ceilings, water), weigh)
+  next = dose.next_for(mix, tank, notebook.ceilings, water)
+  with_dose(notebook, no_preparation, mix, next, weigh)
 }
 
-fn without_dose(notebook: Notebook, reason: Str) -> Text {
-  claim result == concentrations(notebook, none) + "\nNo dose: " + reason + ".\n"
+fn without_dose(notebook: Notebook, preparation: Preparation, reason: Str) -> Text {
+  // There are lines to log just if the table has a column for the tank that they lead to.
+  claim result
+    == concentrations(notebook, preparation.tank_after, preparation.wording)
+      + "\n"
+      + preparation.sentences
+      + "No dose: "
+      + reason
+      + ".\n"
+      + if preparation.tank_after is none {
+        ""
+      } else {
+        "\n" + preparation.wording.log_heading + preparation.log_lines
+      }
 
-  "{concentrations(notebook, none)}\nNo dose: {reason}.\n"
+  figures = concentrations(notebook, preparation.tank_after, preparation.wording)
+  advice = "{figures}\n{preparation.sentences}No dose: {reason}.\n"
+  if preparation.tank_after is none { return advice }
+  "{advice}\n{preparation.wording.log_heading}{preparation.log_lines}"
 }
 
-fn with_dose(notebook: Notebook, mix: Mix, next: Dose, weigh: Bool) -> Text {
+fn with_dose(
+  notebook: Notebook,
+  preparation: Preparation,
+  mix: Mix,
+  next: Dose,
+  weigh: Bool,
+) -> Text {
   require next.marks.size == mix.parts.size
 
-  // The "After dose" column, the marks and the lines to log are all of the same dose.
+  // The "After" column, the marks and the lines to log are all of the same dose.
   claim if next.marks.get(mix.main_part()) is some(marks) and marks.value() > 0 {
     result
-      == concentrations(notebook, next.tank_after)
+      == concentrations(notebook, next.tank_after, preparation.wording)
         + "\n"
+        + preparation.sentences
         + summary(next)
         + "\n"
         + measures(mix, next, weigh)
         + "\n"
-        + log_heading
-        + log_lines(mix, next)
+        + preparation.wording.log_heading
+        + preparation.log_lines
+        + dose_log_lines(mix, next)
   } else {
-    any reason: Text { result == without_dose(notebook, reason) }
+    result == without_dose(notebook, preparation, why_none(mix, next))
   }
 
-  if not next.is_worth_giving(mix) { return without_dose(notebook, why_none(mix, next)) }
+  if not next.is_worth_giving(mix) {
+    return without_dose(notebook, preparation, why_none(mix, next))
+  }
 
   [
-    concentrations(notebook, next.tank_after),
-    summary(next),
+    concentrations(notebook, next.tank_after, preparation.wording),
+    preparation.sentences + summary(next),
     measures(mix, next, weigh),
-    log_heading + log_lines(mix, next),
+    preparation.wording.log_heading + preparation.log_lines + dose_log_lines(mix, next),
   ].join("\n")
 }
 
-fn concentrations(notebook: Notebook, after: Tank?, after_title: Str = "After dose") -> Text {
+fn concentrations(notebook: Notebook, after: Tank?, wording: Wording) -> Text {
   spec listed = Element.all.filter_map(element => nutrient_row(element, notebook, after))
 
   // Each nutrient that has a row is in the table, and nothing else is.
@@ -95,7 +131,7 @@ fn concentrations(notebook: Notebook, after: Tank?, after_title: Str = "After do
   if body.is_empty() { return heading }
 
   var titles: List<Text> = ["Nutrient", "Now"]
-  if after is not none { titles.push(after_title) }
+  if after is not none { titles.push(wording.after_title) }
   var rows: List<List<Text>> = [titles + ["Ceiling", "(ppm)"]]
   rows.append(body)
   "{heading}\n{unicode.format_table(rows, [:left, :right, :right, :right, :right])}"
@@ -263,18 +299,21 @@ fn how_to_draw(marks: Nat, syringe: Syringe) -> Text? {
   if fills.remainder.is_zero() { full } else { "{full} and {counted(fills.remainder, "mark")}" }
 }
 
-fn log_lines(mix: Mix, next: Dose) -> Text {
+fn dose_log_lines(mix: Mix, next: Dose) -> Text {
   require next.marks.size == mix.parts.size
   claim result == range_list(0, mix.parts.size)
-    .flat_map(at => log_line(mix.parts[at].name, next.marks[at], mix.syringe).bytes)
+    .flat_map(at => dose_log_line(mix.parts[at].name, next.marks[at], mix.syringe).bytes)
 
   var text = ""
-  for at, part in mix.parts { text.add(log_line(part.name, next.marks[at], mix.syringe)) }
+  for at, part in mix.parts {
+    text.add(dose_log_line(part.name, next.marks[at], mix.syringe))
+  }
+
   text
 }
 
 // This is in mL and not marks, so that a new syringe can't change what the log says.
-fn log_line(name: Str, marks: Nat, syringe: Syringe) -> Text {
+fn dose_log_line(name: Str, marks: Nat, syringe: Syringe) -> Text {
   // What she logs is exactly what she poured.
   spec poured = Exact.whole(marks.value()).times(syringe.liters_per_mark.exact())
   claim if marks.value() == 0 {

@@ -1,22 +1,16 @@
 // The report for --change.
 part of report
 
-const change_title = "After change"
-const change_log_heading = "Once it's done, add this to the log:\n"
-
 // Returns the concentrations and a water change, whose dose is for `water` liters if that's given.
 pub fn change(notebook: Notebook, gauge: Gauge, water: Ratio?, weigh: Bool = false) -> Text {
   // The plan that's reported is the one that was chosen, with the ordinary dose for its tank.
   claim if plan.choose(notebook, gauge, water) is some(chosen) {
+    preparation = Preparation.for_plan(chosen, notebook.tank)
     if notebook.mix is some(mix) {
       next = dose.next_for(mix, chosen.refilled, notebook.ceilings, water)
-      if next.marks.get(mix.main_part()) is some(marks) and marks.value() > 0 {
-        result == plan_with_dose(notebook, chosen, mix, next, weigh)
-      } else {
-        result == plan_without_dose(notebook, chosen, why_none(mix, next))
-      }
+      result == with_dose(notebook, preparation, mix, next, weigh)
     } else {
-      result == plan_without_dose(notebook, chosen, no_mix)
+      result == without_dose(notebook, preparation, no_mix)
     }
   } else {
     result == without_plan(notebook, plan.limit_in_fresh_water(notebook, gauge, water))
@@ -32,13 +26,10 @@ pub fn change(notebook: Notebook, gauge: Gauge, water: Ratio?, weigh: Bool = fal
   chosen = plan.choose(notebook, gauge, water)
     else return without_plan(notebook, plan.limit_in_fresh_water(notebook, gauge, water))
 
-  mix = notebook.mix else return plan_without_dose(notebook, chosen, no_mix)
+  preparation = Preparation.for_plan(chosen, notebook.tank)
+  mix = notebook.mix else return without_dose(notebook, preparation, no_mix)
   next = dose.next_for(mix, chosen.refilled, notebook.ceilings, water)
-  if next.is_worth_giving(mix) {
-    plan_with_dose(notebook, chosen, mix, next, weigh)
-  } else {
-    plan_without_dose(notebook, chosen, why_none(mix, next))
-  }
+  with_dose(notebook, preparation, mix, next, weigh)
 }
 
 fn without_plan(notebook: Notebook, limit_in_fresh_water: Ceiling?) -> Text {
@@ -48,98 +39,73 @@ fn without_plan(notebook: Notebook, limit_in_fresh_water: Ceiling?) -> Text {
     "add water first"
   }
 
-  "{concentrations(notebook, none)}\nNo plan: {reason}.\n"
+  "{concentrations(notebook, none, :change)}\nNo plan: {reason}.\n"
 }
 
-fn plan_without_dose(notebook: Notebook, chosen: Plan, reason: Str) -> Text {
-  spec words = "\n" + water_steps(notebook.tank, chosen) + "No dose: " + reason + ".\n"
-  claim if chosen.drain_to is none and chosen.water_to is none {
-    result == concentrations(notebook, none) + words
-  } else {
-    result
-      == concentrations(notebook, chosen.refilled, change_title)
-        + words
-        + "\n"
-        + change_log_heading
-        + water_lines(chosen)
+fn Preparation.for_plan(chosen: Plan, tank: Tank) -> Preparation {
+  // She logs the drain and then the water, each at its exact level.
+  claim any drain: Text, refill: Text {
+    result.log_lines == drain + refill
+      and logs_drain(drain, chosen.drain_to)
+      and logs_refill(refill, chosen.water_to)
   }
 
-  steps = "{water_steps(notebook.tank, chosen)}No dose: {reason}.\n"
-  if chosen.drain_to is none and chosen.water_to is none {
-    return "{concentrations(notebook, none)}\n{steps}"
+  // "After change" is what those lines lead to, if there are any.
+  claim result.wording is :change
+    and if result.log_lines.is_empty() {
+      result.tank_after is none
+    } else {
+      result.tank_after == chosen.refilled
+    }
+
+  has_steps = chosen.drain_to is not none or chosen.water_to is not none
+  Preparation {
+    wording: :change,
+    sentences: drain_sentence(chosen, tank) + refill_sentence(chosen, tank),
+    log_lines: drain_log_line(chosen.drain_to) + refill_log_line(chosen.water_to),
+    tank_after: if has_steps { chosen.refilled } else { none },
   }
-
-  [
-    concentrations(notebook, chosen.refilled, change_title),
-    steps,
-    change_log_heading + water_lines(chosen),
-  ].join("\n")
 }
 
-fn plan_with_dose(notebook: Notebook, chosen: Plan, mix: Mix, next: Dose, weigh: Bool) -> Text {
-  require next.marks.size == mix.parts.size
-
-  // The "After change" column, the steps and the lines to log are all of the same plan and dose.
-  claim result
-    == concentrations(notebook, next.tank_after, change_title)
-      + "\n"
-      + water_steps(notebook.tank, chosen)
-      + summary(next)
-      + "\n"
-      + measures(mix, next, weigh)
-      + "\n"
-      + change_log_heading
-      + water_lines(chosen)
-      + log_lines(mix, next)
-
-  [
-    concentrations(notebook, next.tank_after, change_title),
-    water_steps(notebook.tank, chosen) + summary(next),
-    measures(mix, next, weigh),
-    change_log_heading + water_lines(chosen) + log_lines(mix, next),
-  ].join("\n")
-}
-
-fn water_steps(tank: Tank, chosen: Plan) -> Text {
-  drain = drain_step(tank, chosen.drain_to)
-  full = chosen.water_to else return drain
-  added = full.minus(chosen.drain_to else tank.liters) else panic("a plan only fills up")
-  "{drain}Add {liters_text(added)} of water, up to the {liters_text(full)} mark.\n"
-}
-
-fn drain_step(tank: Tank, drain_to: Ratio?) -> Text {
-  level = drain_to else return "No drain is needed.\n"
+fn drain_sentence(chosen: Plan, tank: Tank) -> Text {
+  level = chosen.drain_to else return "No drain is needed.\n"
   if level.is_zero() { return "Drain the whole tank.\n" }
   drained = tank.liters.minus(level) else panic("a plan only drains down")
   "Drain {liters_text(drained)}, down to the {liters_text(level)} mark.\n"
 }
 
-fn water_lines(chosen: Plan) -> Text {
-  claim result == drain_line(chosen.drain_to) + water_line(chosen.water_to)
-
-  drain_line(chosen.drain_to) + water_line(chosen.water_to)
+fn refill_sentence(chosen: Plan, tank: Tank) -> Text {
+  full = chosen.water_to else return ""
+  added = full.minus(chosen.drain_to else tank.liters) else panic("a plan only fills up")
+  "Add {liters_text(added)} of water, up to the {liters_text(full)} mark.\n"
 }
 
-fn drain_line(drain_to: Ratio?) -> Text {
-  claim match drain_to {
-    none => result == ""
-    some(level) if level.is_zero() => result == "drain all\n"
+spec fn logs_drain(line: [u8], drain_to: Ratio?) -> Bool {
+  match drain_to {
+    none => line == ""
+    some(level) if level.is_zero() => line == "drain all\n"
     some(level) => any number: Text {
-      result == "drain to {number} L\n" and numeral.spells(number, level.exact())
+      line == "drain to " + number + " L\n" and numeral.spells(number, level.exact())
     }
   }
+}
+
+fn drain_log_line(drain_to: Ratio?) -> Text {
+  claim logs_drain(result, drain_to)
 
   level = drain_to else return ""
   if level.is_zero() { "drain all\n" } else { "drain to {level.in_full()} L\n" }
 }
 
-fn water_line(water_to: Ratio?) -> Text {
-  claim match water_to {
-    none => result == ""
-    some(level) => any number: Text {
-      result == "water to {number} L\n" and numeral.spells(number, level.exact())
-    }
+spec fn logs_refill(line: [u8], water_to: Ratio?) -> Bool {
+  level = water_to else return line == ""
+  any number: Text {
+    line == "water to " + number + " L\n" and numeral.spells(number, level.exact())
   }
+}
+
+fn refill_log_line(water_to: Ratio?) -> Text {
+  claim logs_refill(result, water_to)
 
   level = water_to else return ""
   "water to {level.in_full()} L\n"
