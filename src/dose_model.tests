@@ -1,8 +1,8 @@
 // Compares the dose that's printed with what trying each amount of water finds. All of the numbers
 // are small and whole, so that ties, full ceilings and parts with 0 marks are common.
+import ./helpers { status_for }
 import ./notebook { Notebook }
 import ./ratio { Ratio }
-import ./report
 
 const symbols = ["N", "Fe", "K"]
 
@@ -76,7 +76,7 @@ fn Grower.check(self, wanted: Water) {
     return
   }
 
-  printed = report.status(Notebook.read(@notebook()), Ratio(u64(wanted)))
+  printed = status_for(@notebook(), Ratio(u64(wanted)))
   (liters, named) = @portion(wanted)
   marks = @marks(liters)
   if marks[@main_part()] == 0 {

@@ -1,8 +1,16 @@
 // These tests run the real main on a simulated machine.
 import server/scenarios { CommandResult, run_command, write_file }
+import ./helpers {
+  bare_sample, batch, refilled_batch, sample, sample_tank, sample_with_log, status_for,
+  with_density, with_line,
+}
 
 // The tests of each subject use this too, to try that subject through the whole command.
 pub fn with_tool(scene: fn()) { scenarios.run(main, autostart: false, scene) }
+
+pub fn run_with_log(log: Str, args: Str = "-") -> CommandResult {
+  run_command(args, input: sample_with_log(log))
+}
 
 test "concentrations are printed in ppm" with scenarios {
   with_tool(() => {
@@ -60,11 +68,9 @@ test "a notebook that can't be read" with scenarios {
   })
 }
 
-const example: [u8] = embed "../example.txt"
-
 test "the sample notebook" with scenarios {
   with_tool(() => {
-    write_file("tank", example)
+    write_file("tank", sample)
     expect run_command("tank").stdout == """
       The tank holds 40 L.
 
@@ -134,7 +140,7 @@ test "a notebook in teaspoons and oxides gets a dose in marks" with scenarios {
 
 test "--for chooses the water to feed, and a ceiling still cuts it" with scenarios {
   with_tool(() => {
-    write_file("tank", example)
+    write_file("tank", sample)
     expect run_command("tank --for 4L").stdout.contains("dose 20 mL Part A\n")
     expect run_command("tank --for 10gal").stdout
       .contains("17.16 L of water.\nThe N ceiling cuts it down from 37.85 L.\n")
@@ -148,7 +154,7 @@ test "--for chooses the water to feed, and a ceiling still cuts it" with scenari
 }
 
 fn check_damaged(position: u16, new_byte: u8?) {
-  var damaged = copy example
+  var damaged = copy sample.bytes
   at = Int(position) % damaged.size
   if new_byte is some(byte) { damaged[at] = byte } else { _ = damaged.remove(at) }
   text = damaged.utf8_lossy()
@@ -166,36 +172,23 @@ test "a damaged notebook gets a report or a refusal" (position: u16, new_byte: u
 }
 
 test "a stray line break in the last line makes one more line" {
-  check_damaged(u16(example.size - 25), each(u8(11), 12, 13))
+  check_damaged(u16(sample.size - 25), each(u8(11), 12, 13))
 }
 
 test "a line that makes no sense is pointed out, wherever it is" {
-  text = example.utf8_lossy()
-  lines = text.lines()
+  lines = sample.lines()
   at = each(0..lines.size)
   indent = if lines[at].starts_with(" ") { " " } else { each("", " ") }
-  changed =
-    "{lines[..at].map(line => "{line}\n").join("")}{indent}splash 5 L\n{lines[at..].join("\n")}"
+  changed = with_line(sample, "{indent}splash 5 L", at)
   expect Notebook.read(changed) fails mistake and mistake.line == at + 1
 }
 
-const tank_entry = "tank 40 L marked every 1 L\n"
-
 test "a tank entry changes no report, wherever it stands, if the water is within its limit" {
-  without = example.utf8_lossy().replace(tank_entry, "")
+  without = sample.replace(sample_tank, "")
   lines = without.lines()
   at = each(0..=lines.size)
   if lines.get(at) is some(line) and line.starts_with(" ") { return }
-  text = "{lines[..at].join("\n")}\ntank 20 L marked every 1 L\n{lines[at..].join("\n")}"
-  expect report.status(Notebook.read(text), none) == report.status(Notebook.read(without), none)
-}
-
-const batch = "water 40 L\ndose 200 mL Part A\ndose 200 mL Part B\ndose 26 mL Cal-Mag\n"
-
-// Runs the sample notebook with another log, which starts on line 46.
-fn run_with_log(log: Str, args: Str = "-") -> CommandResult {
-  sample = example.utf8_lossy()
-  run_command(args, input: sample.cut_text("\n2027-").0 + log)
+  expect status_for(with_line(without, "tank 20 L marked every 1 L", at)) == status_for(without)
 }
 
 test "plain water with a supplement in it gets the whole mix" with scenarios {
@@ -470,7 +463,7 @@ test "--change has no plan if the dose wouldn't fit in fresh water" with scenari
 
 test "--change needs a tank entry, but a mistake is reported first" with scenarios {
   with_tool(() => {
-    without = example.utf8_lossy().replace(tank_entry, "").cut_text("\n2027-").0 + batch
+    without = sample_with_log(batch).replace(sample_tank, "")
     expect run_command("- --change", input: without) == CommandResult {
       exit_code: 2,
       stderr: "lettuce: --change needs an entry in the notebook such as "
@@ -486,13 +479,8 @@ test "--change needs a tank entry, but a mistake is reported first" with scenari
 
 // The sample notebook with another log, and a density for each of its concentrates.
 fn with_densities(log: Str, part_a: Str = "1.12 g/mL", part_b: Str = "1.07 g/mL") -> Text {
-  sample = example.utf8_lossy()
-    .replace("concentrate Part A\n", "concentrate Part A\n  density {part_a}\n")
-    .replace("concentrate Part B\n", "concentrate Part B\n  density {part_b}\n")
-  sample.cut_text("\n2027-").0 + log
+  with_density(with_density(sample_with_log(log), "Part A", part_a), "Part B", part_b)
 }
-
-const refilled_batch = "{batch}drain 10 L\nwater to 40 L"
 
 test "--weigh shows what each part of a fresh batch weighs" with scenarios {
   with_tool(() => {
@@ -845,13 +833,6 @@ test "--change doesn't drain a fresh batch for a ceiling that stops no dose" wit
   })
 }
 
-// The sample notebook with another log, and with no tank entry, comments or blank lines.
-fn bare_sample(log: Str) -> Text {
-  sample = example.utf8_lossy().replace(tank_entry, "")
-  lines = sample.cut_text("\n2027-").0.lines().map(line => line.cut('#').0.trim_end())
-  "{lines.filter(line => not line.is_empty()).join("\n")}\n{log}"
-}
-
 test "a label's line is refused if its heading is commented out" with scenarios {
   with_tool(() => {
     input =
@@ -864,38 +845,28 @@ test "a label's line is refused if its heading is commented out" with scenarios 
   })
 }
 
-// Returns the sample notebook with this text above the line at this position.
-fn sample_with(text: Str, at: Int) -> Text {
-  sample = example.utf8_lossy()
-  lines = sample.lines()
-  "{lines[..at].map(line => "{line}\n").join("")}{text}\n{lines[at..].join("\n")}"
-}
-
 test "no indented line joins an entry across a commented-out heading, wherever that is" {
-  at = each(0..=example.utf8_lossy().lines().size)
+  at = each(0..=sample.lines().size)
   comment = each("# bottle Iron", "#POWDER X", "## #\tConcentrate  C", "#Mix", "# mix # old")
   between = each("", "\n# a note\n  # N 1%\n")
-  text = sample_with("{comment}\n{between}  density 1.6 g/mL", at)
+  text = with_line(sample, "{comment}\n{between}  density 1.6 g/mL", at)
   expect Notebook.read(text) fails mistake
     and mistake.line == at + 2 + between.count("\n")
     and mistake.reason.ends_with("Comment this line out too, or indent that comment")
 }
 
 test "any other comment changes nothing, and nor does an entry that's all commented out" {
-  sample = example.utf8_lossy()
   lines = sample.lines()
   at = each(0..lines.size)
   comment = each("", "#", "  # bottle X", "\t#mix", "# bottled in May", "# my mix", "# water 1 L")
   entry = if lines[at].starts_with(" ") { "" } else { "\n# bottle Iron\n#   Fe 5%\n  # N 1%" }
-  expect report.status(Notebook.read(sample_with(comment + entry, at)), none)
-    == report.status(Notebook.read(sample), none)
+  expect status_for(with_line(sample, comment + entry, at)) == status_for(sample)
 }
 
 test "a liquid's density that's ten times off is refused" with scenarios {
   with_tool(() => {
     density = each("1120 g per 100 mL", "112 g/L")
-    input = bare_sample(refilled_batch)
-      .replace("concentrate Part A\n", "concentrate Part A\n  density {density}\n")
+    input = with_density(bare_sample(refilled_batch), "Part A", density)
     expect run_command("- --weigh", input: input) == CommandResult {
       exit_code: 1,
       stderr: "lettuce: line 24: a liquid's density has to be from 0.5 to 2.5 g/mL, "
@@ -971,7 +942,7 @@ test "a notebook that's just within each limit is accepted" with scenarios {
 
 test "a top-up to 400 L, typed for 40 L, is refused" with scenarios {
   with_tool(() => {
-    expect run_command("-", input: bare_sample("{batch}water to 400 L\n{tank_entry}"))
+    expect run_command("-", input: bare_sample("{batch}water to 400 L\n{sample_tank}"))
       == CommandResult {
         exit_code: 1,
         stderr: "lettuce: line 38: this leaves 400 L in the tank, which is more than twice its "

@@ -1,8 +1,8 @@
 // Compares what's printed with a plain model in floating point, which shares no code with the
 // program. The model's grower can follow the program's advice, by pasting its lines into her log.
+import ./helpers { change_for, lines_to_log, status_for }
 import ./notebook { Notebook }
 import ./ratio { Ratio }
-import ./report
 
 const supplies = """
   tank 30 L marked every 2 L
@@ -58,7 +58,7 @@ type Model { ceilings: [F64; 2], text: Text, level: Int = 0, mg: [F64; 2] = [0.0
 fn Model.liters(self) -> F64 { F64(@level) / F64(marks_per_liter) }
 
 fn Model.printed(self, water: Liters?, weigh: Bool = false) -> Text {
-  report.status(Notebook.read(@text), water.map(liters => Ratio(u64(liters))), weigh)
+  status_for(@text, water.map(liters => Ratio(u64(liters))), weigh)
 }
 
 fn Model.apply(edit self, step: Step) {
@@ -162,7 +162,7 @@ fn Model.follow_advice(edit self, water: Liters?) {
     }
   }
 
-  @text.add(printed.cut_text("add this to the log:\n").1 else "")
+  @text.add(lines_to_log(printed))
   if printed.contains("After dose") { @compare_concentrations(printed, 2) }
 }
 
@@ -202,11 +202,9 @@ fn named_ceiling(printed: Str) -> Str? {
 
 // This finds the plan as she did by hand, by trying each choice in the log until one works.
 fn Model.follow_plan(edit self, water: Liters?) {
-  notebook = Notebook.read(@text)
-  gauge = notebook.gauge else panic("the supplies have a tank")
   to_feed = water.map(liters => Ratio(u64(liters)))
-  printed = report.change(notebook, gauge, to_feed)
-  compare_weighed(printed, report.change(notebook, gauge, to_feed, weigh: true))
+  printed = change_for(@text, to_feed)
+  compare_weighed(printed, change_for(@text, to_feed, weigh: true))
   @compare_concentrations(printed, 1)
   expect printed.count("OVER") == @printed(water).count("OVER")
 
@@ -235,7 +233,7 @@ fn Model.follow_choice(edit self, choice: Choice, plan: Str, water: Liters?) {
   @level = max(@level, fill_liters * marks_per_liter)
   @follow_advice(water)
 
-  expect @text[logged_before..] == (plan.cut_text("add this to the log:\n").1 else "")
+  expect @text[logged_before..] == lines_to_log(plan)
   expect plan.contains("After change") == (@text.size > logged_before)
   if @text.size > logged_before { @compare_concentrations(plan, 2) }
   expect not @printed(water).contains("OVER")

@@ -1,3 +1,5 @@
+import ./helpers { change_for, lines_to_log, status_for }
+
 const setup = """
   syringe 10 mL marked every 1 mL
   ceiling N 150 ppm
@@ -13,7 +15,7 @@ const setup = """
 
   """
 
-fn status_after(log: Str) -> Text { status(Notebook.read(setup + log), none) }
+fn status_after(log: Str) -> Text { status_for(setup + log) }
 
 test "each reason for no dose" {
   (log, reason) = each(
@@ -61,7 +63,7 @@ test "any ceiling cuts the dose that's printed, however many others there are" {
   }
 
   rest = "syringe 10 mL marked every 1 mL\n{label}mix\n 2 mL/L All\nwater 10 L\n"
-  printed = status(Notebook.read(each(ceilings + rest, rest + ceilings)), none)
+  printed = status_for(each(ceilings + rest, rest + ceilings))
   expect printed.contains("The {tightest.symbol} ceiling cuts it down from 10 L.\n\nAll  7 marks\n")
   expect printed.ends_with("log:\ndose 7 mL All\n")
 }
@@ -82,8 +84,9 @@ test "the lines that she logs are exactly what she poured" {
     ("1 fl oz marked every 1/9 tsp", Ratio(492_892_159_375, 900_000_000_000)),
   )
   text = setup.replace("10 mL marked every 1 mL", syringe) + "water 37.3 L\n"
-  printed = status(Notebook.read(text), none)
-  logged = printed.cut_text("add this to the log:\n").1 else panic("there's a dose")
+  printed = status_for(text)
+  logged = lines_to_log(printed)
+  expect not logged.is_empty()
   tank = Notebook.read(text + logged).tank
 
   poured = ["Grow", "Iron", "Kelp"].map(name => marks_shown(printed, name).times(ml_per_mark))
@@ -101,7 +104,7 @@ fn marks_shown(printed: Str, name: Str) -> Ratio {
 test "the line to log finds its product, even if the name can't be printed as it is" {
   name = each("Grow\u{200e}", "\u{202a}Grow", "Gr\u{1b}ow", "Grün", "Grow #2", "4-18-38")
   text = setup.replace("Grow", name) + "water 5 L\n"
-  logged = status(Notebook.read(text), none).cut_text("log:\n").1 else panic("there's a dose")
+  logged = lines_to_log(status_for(text))
   expect logged.chars.all(c => c == '\n' or not c.is_unsafe_to_print())
   expect Notebook.read(text + logged).tank.nutrients.of(:nitrogen).in_full() == "500"
 }
@@ -119,13 +122,12 @@ test "each nutrient has its own row, and is marked OVER even beside a dose" {
   }
 
   mix = "syringe 1 L marked every 1 L\nbottle Feed\n {fed.symbol} 10 g/L\nmix\n 1 L per 9 L Feed\n"
-  printed = status(Notebook.read("{label}{ceilings}{mix}water 9 L\ndose 90 g Salt"), Ratio(9))
+  printed = status_for("{label}{ceilings}{mix}water 9 L\ndose 90 g Salt", Ratio(9))
   expect printed.lines()[3..3 + rows.size].map(row => row.words().list().join(" ")) == rows
 }
 
 test "an empty notebook has no table" {
-  expect status(Notebook.read(""), none)
-    == "The tank holds 0 L.\n\nNo dose: the notebook has no mix.\n"
+  expect status_for("") == "The tank holds 0 L.\n\nNo dose: the notebook has no mix.\n"
 }
 
 test "a ceiling that takes no mark off the dose isn't said to cut it" {
@@ -143,7 +145,7 @@ test "a dose is counted out in her own syringe" {
     (1, "  (21 full syringes)"),
   )
   text = "syringe {capacity} mL marked every 1 mL\nbottle A\n N 1 g/L\nmix\n 1 mL/L A\nwater 21 L"
-  expect status(Notebook.read(text), none).contains("\nA  21 marks{words}\n")
+  expect status_for(text).contains("\nA  21 marks{words}\n")
 }
 
 test "a nutrient that only the dose brings has a row" {
@@ -181,7 +183,7 @@ const coarse_setup = """
 
 test "a nutrient other than N, P or K counts only through the total" {
   log = "water 40 L\ndose 200 mL Grow\ndose 10 mL Phos"
-  expect status(Notebook.read(coarse_setup + log), none) == """
+  expect status_for(coarse_setup + log) == """
     The tank holds 40.21 L.
 
     Nutrient     Now  After dose  Ceiling  (ppm)
@@ -205,7 +207,7 @@ test "a nutrient other than N, P or K counts only through the total" {
 
 test "3 L short of P is nothing, if a mark of its part feeds 4 L" {
   log = "water 43 L\ndose 220 mL Grow\ndose 10 mL Phos\ndose 44 mL Silica"
-  expect status(Notebook.read(coarse_setup + log), none) == """
+  expect status_for(coarse_setup + log) == """
     The tank holds 43.27 L.
 
     Nutrient     Now  Ceiling  (ppm)
@@ -221,7 +223,7 @@ test "3 L short of P is nothing, if a mark of its part feeds 4 L" {
 
 test "5 L short of P is 4 L, if a mark of its part feeds 4 L" {
   log = "water 45 L\ndose 230 mL Grow\ndose 10 mL Phos\ndose 46 mL Silica"
-  expect status(Notebook.read(coarse_setup + log), none) == """
+  expect status_for(coarse_setup + log) == """
     The tank holds 45.29 L.
 
     Nutrient     Now  After dose  Ceiling  (ppm)
@@ -267,7 +269,7 @@ test "what a drain took of N, P and K is put back, whatever else is plentiful" (
   text = "syringe 10 mL marked every 1 mL\n{bottles}mix\n{parts}water 40 L\n{batch}"
     + "drain {drained * ml_per_liter} mL\nwater {drained} L\n"
     + "powder Supplement\n {plentiful.symbol} 10%\ndose {grams} g Supplement"
-  printed = status(Notebook.read(text), none)
+  printed = status_for(text)
   for at, symbol in symbols {
     expect printed.contains("\ndose {drained * rates[at]} mL Part {symbol}\n")
   }
@@ -277,18 +279,13 @@ test "a part that's hard to measure doesn't have her overfeed the others week af
   var text = coarse_setup + "water 40 L\n"
   drained = each(1, 3, 5, 7)
   for _ in 0..20 {
-    printed = status(Notebook.read(text), none)
-    text.add(printed.cut_text("add this to the log:\n").1 else "")
+    printed = status_for(text)
+    text.add(lines_to_log(printed))
 
     // A fresh batch has 149 ppm of N, and the 4 L that a mark of Phos feeds adds 15.
     expect Notebook.read(text).tank.ppm(:nitrogen) is some(ppm) and ppm.at_most(Ratio(164))
     text.add("drain {drained} L\nwater to 40 L\n")
   }
-}
-
-fn change_for(text: Str) -> Text {
-  notebook = Notebook.read(text)
-  change(notebook, notebook.gauge else panic("the notebook has a tank"), none)
 }
 
 // The mix has no Na.
@@ -449,15 +446,15 @@ test "a plan's lines are accepted, give its figures and leave nothing OVER" (
     + "ceiling N 160 ppm\nceiling Na {sodium} ppm\n"
     + "bottle Rain\ndose {liters} L Rain\ndose {grow} mL Grow\ndose {kelp} mL Kelp\n"
   planned = change_for(text)
-  logged = planned.cut_text("add this to the log:\n").1 else ""
-  printed = status(Notebook.read(text + logged), none)
+  logged = lines_to_log(planned)
+  printed = status_for(text + logged)
   expect figures_in(printed, 1) == figures_in(planned, if logged.is_empty() { 1 } else { 2 })
   expect not printed.contains("OVER")
 }
 
 test "a part with no density gets no weight, and the others still do" {
   text = setup.replace("bottle Kelp\n", "bottle Kelp\n  density 1.05 g/mL\n") + "water 5 L"
-  expect status(Notebook.read(text), none, weigh: true) == """
+  expect status_for(text, weigh: true) == """
     The tank holds 5 L.
 
     Nutrient   Now  After dose  Ceiling  (ppm)
@@ -487,7 +484,7 @@ test "a weight is exact at the edge of a tenth, and in grams however large" {
   )
   text = "syringe 10 mL marked every 0.1 mL\nbottle A\n density {density} g/mL\n N 1 g/L\n"
     + "mix\n 0.1 mL/L A\nwater {liters} L"
-  expect status(Notebook.read(text), none, weigh: true).contains("\nA  {cells}")
+  expect status_for(text, weigh: true).contains("\nA  {cells}")
 }
 
 // Returns the reason that a report gives for having no dose, or none if it has one.
@@ -506,10 +503,10 @@ test "if there's no dose without ceilings, they change no reason and only OVER c
     + "bottle Grow\n N 900 g/L\nbottle Boost\n Ca 9 g/L\n"
     + "mix\n 1/{rates[0]} mL/L Grow\n {rates[1]} mL/L Boost\n"
     + "water {liters} L\ndose {strength} mL Grow\n"
-  reason = reason_in(status(Notebook.read(text), none)) else return
+  reason = reason_in(status_for(text)) else return
 
   limited = "{text}ceiling N {4 * Int(ceilings[0])} ppm\nceiling Ca {ceilings[1]} ppm"
-  printed = status(Notebook.read(limited), none)
+  printed = status_for(limited)
   expect reason_in(printed) == reason
   expect change_for(limited).contains("No drain is needed.") == not printed.contains("OVER")
 }

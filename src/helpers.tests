@@ -1,0 +1,45 @@
+// The notebooks and helpers that the tests of several subjects share. main.tests has those that run
+// the command.
+import ./notebook { Notebook }
+import ./ratio { Ratio }
+import ./report
+
+pub const sample: Str = embed "../example.txt"
+pub const sample_tank = "tank 40 L marked every 1 L\n"
+
+// These are logs for the sample notebook.
+pub const batch = "water 40 L\ndose 200 mL Part A\ndose 200 mL Part B\ndose 26 mL Cal-Mag\n"
+pub const refilled_batch = "{batch}drain 10 L\nwater to 40 L"
+
+// Returns the sample notebook with another log, which starts on line 46.
+pub fn sample_with_log(log: Str) -> Text { sample.cut_text("\n2027-").0 + log }
+
+// The same, with no tank entry, comments or blank lines above the log.
+pub fn bare_sample(log: Str) -> Text {
+  entries = sample_with_log("").replace(sample_tank, "")
+  lines = entries.lines().map(line => line.cut('#').0.trim_end())
+  "{lines.filter(line => not line.is_empty()).join("\n")}\n{log}"
+}
+
+pub fn with_density(text: Str, concentrate: Str, density: Str) -> Text {
+  heading = "concentrate {concentrate}\n"
+  text.replace(heading, "{heading}  density {density}\n")
+}
+
+// Returns the text with `added` above the line at this position.
+pub fn with_line(text: Str, added: Str, at: Int) -> Text {
+  lines = text.lines()
+  "{lines[..at].map(line => "{line}\n").join("")}{added}\n{lines[at..].join("\n")}"
+}
+
+pub fn status_for(text: Str, water: Ratio? = none, weigh: Bool = false) -> Text {
+  report.status(Notebook.read(text), water, weigh)
+}
+
+pub fn change_for(text: Str, water: Ratio? = none, weigh: Bool = false) -> Text {
+  notebook = Notebook.read(text)
+  report.change(notebook, notebook.gauge else panic("the notebook has a tank"), water, weigh)
+}
+
+// Returns the lines that a report says to add to the log, which are empty if there are none.
+pub fn lines_to_log(printed: Str) -> Text { printed.cut_text("add this to the log:\n").1 else "" }
