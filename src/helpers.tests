@@ -43,3 +43,12 @@ pub fn change_for(text: Str, water: Ratio? = none, weigh: Bool = false) -> Text 
 
 // Returns the lines that a report says to add to the log, which are empty if there are none.
 pub fn lines_to_log(printed: Str) -> Text { printed.cut_text("add this to the log:\n").1 else "" }
+
+// These four lines leave 40 L with 100 ppm of nitrogen.
+const fed = "powder Salt\n N 10%\nwater 40 L\n2027-01-02 dose 40 g Salt\n"
+
+// Returns the level and the nitrogen once these lines, which start on line 5, follow those.
+pub fn tank_after(log: Str) -> Text {
+  tank = Notebook.read(fed + log).tank
+  "{tank.liters.in_full()} L, {tank.nutrients.of(:nitrogen).in_full()} mg"
+}

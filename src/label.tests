@@ -1,5 +1,3 @@
-import server/scenarios { CommandResult, run_command }
-import ./main { with_tool }
 import ./outline { Mistake, entries }
 import ./product { Form }
 
@@ -13,14 +11,14 @@ fn factors_of(definitions: [Str]) -> Factors {
   factors
 }
 
-fn labeled(lines: [Str], form: Form = :liquid) -> Product {
+pub fn labeled(lines: [Str], form: Form = :liquid) -> Product {
   var product = Product("Grow", form)
   details = entries("bottle Grow\n " + lines.join("\n "))[0].details
   read_label(edit product, details, factors_of(["P2O5 is 0.4364 P", "SO3 is 0.4 S"]))
   product
 }
 
-fn milligrams(product: Product, amount: Str, element: Element) -> Text {
+pub fn milligrams(product: Product, amount: Str, element: Element) -> Text {
   var phrase = Phrase(amount)
   product.nutrients_in(phrase.amount()).of(element).in_full()
 }
@@ -71,53 +69,6 @@ test "a wrong line is refused" {
 test "a wrong factor is refused" {
   wrong = each("P2O5 is 2.29 P", "P2O5 is 0 P", "P is 0.5 P", "P2O5 is 0.4 Q", "k2o is 0.8 K")
   expect factors_of(["K2O is 0.83 K", wrong]) fails Refusal { .. }
-}
-
-test "nutrients by volume count toward 100% once there's a density" {
-  at_limit = ["N 50%", "K 600 g/L", "density 1.2 g/mL"]
-  expect milligrams(labeled(at_limit), "1 g", :potassium) == "500"
-
-  wrong = each(
-    ["N 50%", "K 601 g/L", "density 1.2 g/mL"],
-    ["density 1.2 g/mL", "N 50%", "K 601 g/L"],
-    ["N 20% w/v", "K 40% w/v", "density 599 g/L"],
-  )
-  expect labeled(wrong) fails Mistake {
-    line: 4,
-    reason: "the nutrients in Grow come to more than 100% of its weight",
-  }
-}
-
-test "a liquid that breaks both limits on nutrients is refused by its weight" with scenarios {
-  with_tool(() => {
-    input = "bottle Grow\n  density 1.2 g/mL\n  N 300% w/v\nwater 40 L\n"
-    expect run_command("-", input: input) == CommandResult {
-      exit_code: 1,
-      stderr: "lettuce: line 3: the nutrients in Grow come to more than 100% of its weight\n",
-    }
-  })
-}
-
-test "a density in g/L for g/mL is refused, even if the label is all by weight" {
-  expect labeled(["N 5%", "density 1.2 g/L"]) fails Mistake { line: 3, .. }
-  expect labeled(["N 1% w/v", "K 4% w/v", "density 1.2 g/L"]) fails Mistake {
-    line: 4,
-    reason: "a liquid's density has to be from 0.5 to 2.5 g/mL, so check its units",
-  }
-}
-
-test "the limits of a powder" {
-  expect labeled([each("density 23.01 g/L", "density 23 g/mL")], :powder).density is not none
-  expect labeled([each("density 23 g/L", "density 23.01 g/mL")], :powder) fails Mistake {
-    line: 2,
-    reason: "a density has to be above 0.023 g/mL and at most 23, so check its units",
-  }
-
-  expect milligrams(labeled(["N 23 g/mL"], :powder), "1 mL", :nitrogen) == "23000"
-  expect labeled(["N 23.01 g/mL"], :powder) fails Mistake {
-    line: 2,
-    reason: "the nutrients in Grow come to more than 23 g/mL, so check its units",
-  }
 }
 
 test "an oxide's factor can't name another element" {

@@ -863,33 +863,6 @@ test "any other comment changes nothing, and nor does an entry that's all commen
   expect status_for(with_line(sample, comment + entry, at)) == status_for(sample)
 }
 
-test "a liquid's density that's ten times off is refused" with scenarios {
-  with_tool(() => {
-    density = each("1120 g per 100 mL", "112 g/L")
-    input = with_density(bare_sample(refilled_batch), "Part A", density)
-    expect run_command("- --weigh", input: input) == CommandResult {
-      exit_code: 1,
-      stderr: "lettuce: line 24: a liquid's density has to be from 0.5 to 2.5 g/mL, "
-        + "so check its units\n",
-    }
-  })
-}
-
-test "a liquid that holds more nutrients than any could is refused" with scenarios {
-  with_tool(() => {
-    (grow, line) = each(
-      ("bottle Grow\n  N 500% w/v", 3),
-      ("powder Salt\n  N 10%\nconcentrate Grow\n  120 g Salt\n  makes 1 mL", 4),
-    )
-    input = "syringe 10 mL marked every 1 mL\n{grow}\nmix\n  1 mL/L Grow\nwater 40 L\n"
-    expect run_command("-", input: input) == CommandResult {
-      exit_code: 1,
-      stderr: "lettuce: line {line}: the nutrients in Grow come to more than 2.5 g/mL, "
-        + "so check its units\n",
-    }
-  })
-}
-
 const at_the_limits = """
   tank 40 L marked every 1 L
   syringe 10 mL marked every 1 mL
