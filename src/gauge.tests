@@ -1,4 +1,5 @@
 import server/scenarios { CommandResult, run_command }
+import ./helpers { bare_sample, batch, sample, sample_tank, status_for, with_line }
 import ./main { with_tool }
 import ./notebook { Notebook }
 import ./outline { Mistake }
@@ -81,6 +82,17 @@ test "water may leave twice the fill level, but not a hair more, even if it adds
   expect gauge_in("bottle Rain\ndose 21 gal Rain\n{wrong}{entry}") fails Mistake { line: 3, .. }
 }
 
+test "a top-up to 400 L, typed for 40 L, is refused" with scenarios {
+  with_tool(() => {
+    expect run_command("-", input: bare_sample("{batch}water to 400 L\n{sample_tank}"))
+      == CommandResult {
+        exit_code: 1,
+        stderr: "lettuce: line 38: this leaves 400 L in the tank, which is more than twice its "
+          + "fill level of 40 L\n",
+      }
+  })
+}
+
 test "too much water is named in its turn among other mistakes" {
   entry = "tank 40 L marked every 1 L"
   expect gauge_in("water to 400 L\nwater to 40 L\n{entry}") fails Mistake { line: 1, .. }
@@ -97,4 +109,12 @@ test "a faulty tank entry sets no limit on the water above it" with scenarios {
       stderr: "lettuce: line 3: the fill level has to be a whole number of marks, from 1 to 1,000\n",
     }
   })
+}
+
+test "a tank entry changes no report, wherever it stands, if the water is within its limit" {
+  without = sample.replace(sample_tank, "")
+  lines = without.lines()
+  at = each(0..=lines.size)
+  if lines.get(at) is some(line) and line.starts_with(" ") { return }
+  expect status_for(with_line(without, "tank 20 L marked every 1 L", at)) == status_for(without)
 }

@@ -1,3 +1,5 @@
+import ./helpers { tank_after }
+import ./notebook { Notebook }
 import ./outline { Mistake, entries }
 import ./product { Form }
 
@@ -39,14 +41,6 @@ test "a density can come after the nutrients" {
   expect milligrams(labeled(["N 2%", "density 6 g/tsp"]), "1 tbsp", :nitrogen) == "360"
 }
 
-test "an oxide counts as its element" {
-  expect milligrams(labeled(["P2O5 18%"]), "1 g", :phosphorus) == "78.552"
-  expect milligrams(labeled(["SO3 225%"]), "1 g", :sulfur) == "900"
-
-  by_volume = labeled([each("SO3 5% w/v", "SO3 50 g/L", "SO3 100 ppm at 2 mL/L")])
-  expect milligrams(by_volume, "1 mL", :sulfur) == "20"
-}
-
 test "a wrong line is refused" {
   wrong = each(
     "K2O 38%",
@@ -66,6 +60,14 @@ test "a wrong line is refused" {
   expect labeled(["density 1 g/mL", "density 2 g/mL"]) fails Mistake { line: 3, .. }
 }
 
+test "an oxide counts as its element" {
+  expect milligrams(labeled(["P2O5 18%"]), "1 g", :phosphorus) == "78.552"
+  expect milligrams(labeled(["SO3 225%"]), "1 g", :sulfur) == "900"
+
+  by_volume = labeled([each("SO3 5% w/v", "SO3 50 g/L", "SO3 100 ppm at 2 mL/L")])
+  expect milligrams(by_volume, "1 mL", :sulfur) == "20"
+}
+
 test "a wrong factor is refused" {
   wrong = each("P2O5 is 2.29 P", "P2O5 is 0 P", "P is 0.5 P", "P2O5 is 0.4 Q", "k2o is 0.8 K")
   expect factors_of(["K2O is 0.83 K", wrong]) fails Refusal { .. }
@@ -73,4 +75,19 @@ test "a wrong factor is refused" {
 
 test "an oxide's factor can't name another element" {
   expect factors_of(["K2O is 0.83 P"]) fails Refusal { reason: "K2O is an oxide of K, not of P" }
+}
+
+test "an oxide only ever counts as its own element" (own: Element, other: Element) {
+  formula = own.symbol + each("O", "O2", "O3", "2O", "2O5", "205", "₂O₅")
+  written = each(formula, formula.lower_ascii(), formula.upper_ascii())
+  rest = "powder X\n {written} 10%\ndose 1 g X"
+  tank = Notebook.read("oxide {written} is 0.5 {own.symbol}\n{rest}").tank
+  expect tank.nutrients.of(own).in_full() == "50"
+  if other == own { return }
+  expect Notebook.read("oxide {written} is 0.5 {other.symbol}") fails Mistake { line: 1, .. }
+}
+
+test "a factor for anything but a plain oxide is taken as it's written" {
+  (name, symbol) = each(("potash", "K"), ("K2SO4", "S"), ("NaNO3", "N"), ("B12", "Co"))
+  expect tank_after("oxide {name} is 0.1 {symbol}") == "40 L, 4000 mg"
 }

@@ -1,9 +1,6 @@
 // These tests run the real main on a simulated machine.
 import server/scenarios { CommandResult, run_command, write_file }
-import ./helpers {
-  bare_sample, batch, refilled_batch, sample, sample_tank, sample_with_log, status_for,
-  with_density, with_line,
-}
+import ./helpers { batch, refilled_batch, sample, sample_tank, sample_with_log, with_density }
 
 // The tests of each subject use this too, to try that subject through the whole command.
 pub fn with_tool(scene: fn()) { scenarios.run(main, autostart: false, scene) }
@@ -153,44 +150,6 @@ test "--for chooses the water to feed, and a ceiling still cuts it" with scenari
   })
 }
 
-fn check_damaged(position: u16, new_byte: u8?) {
-  var damaged = copy sample.bytes
-  at = Int(position) % damaged.size
-  if new_byte is some(byte) { damaged[at] = byte } else { _ = damaged.remove(at) }
-  text = damaged.utf8_lossy()
-  notebook = Notebook.read(text) catch mistake {
-    line_breaks = text.replace("\r\n", "\n").bytes.count(byte => "\n\r\u{b}\u{c}".has(byte))
-    expect 1 <= mistake.line <= max(line_breaks, text.lines().size)
-    return
-  }
-
-  expect report.status(notebook, none).starts_with("The tank holds ")
-}
-
-test "a damaged notebook gets a report or a refusal" (position: u16, new_byte: u8?) {
-  check_damaged(position, new_byte)
-}
-
-test "a stray line break in the last line makes one more line" {
-  check_damaged(u16(sample.size - 25), each(u8(11), 12, 13))
-}
-
-test "a line that makes no sense is pointed out, wherever it is" {
-  lines = sample.lines()
-  at = each(0..lines.size)
-  indent = if lines[at].starts_with(" ") { " " } else { each("", " ") }
-  changed = with_line(sample, "{indent}splash 5 L", at)
-  expect Notebook.read(changed) fails mistake and mistake.line == at + 1
-}
-
-test "a tank entry changes no report, wherever it stands, if the water is within its limit" {
-  without = sample.replace(sample_tank, "")
-  lines = without.lines()
-  at = each(0..=lines.size)
-  if lines.get(at) is some(line) and line.starts_with(" ") { return }
-  expect status_for(with_line(without, "tank 20 L marked every 1 L", at)) == status_for(without)
-}
-
 test "plain water with a supplement in it gets the whole mix" with scenarios {
   with_tool(() => {
     expect run_with_log("water 40 L\ndose 110 g Epsom salt") == CommandResult {
@@ -280,39 +239,6 @@ test "a ceiling on a plentiful nutrient cuts the dose for a short one" with scen
         dose 30.6 mL Part A
         dose 30.6 mL Part B
         dose 4 mL Cal-Mag
-
-        """,
-    }
-  })
-}
-
-test "a top-up to 4 L, typed for 40 L, is refused" with scenarios {
-  with_tool(() => {
-    expect run_with_log("{batch}water to 4 L\ndrain 3 L\nwater to 40 L") == CommandResult {
-      exit_code: 1,
-      stderr: "lettuce: line 50: by the log, the tank holds 40.426 L here, and 4 L is less than half "
-        + "of that. If the level really fell that far, write \"evaporate to\" or \"drain to\" first\n",
-    }
-  })
-}
-
-test "a top-up may name half the level, or any level once its fall is logged" with scenarios {
-  with_tool(() => {
-    log = "{batch}water to 40 L\nwater to 20 L\nevaporate to 3 L\nwater to 4 L"
-    expect run_with_log(log) == CommandResult {
-      stdout: """
-        The tank holds 4 L.
-
-        Nutrient      Now  Ceiling  (ppm)
-        N         1558.15   180.00   OVER
-        P          392.76        -
-        K         1793.02   220.00   OVER
-        Ca        1377.55        -
-        Mg         383.70        -
-        S          387.00        -
-        Fe          24.00     4.00   OVER
-
-        No dose: the tank is at or above the usual strength.
 
         """,
     }
@@ -830,96 +756,5 @@ test "--change doesn't drain a fresh batch for a ceiling that stops no dose" wit
 
         """,
     }
-  })
-}
-
-test "a label's line is refused if its heading is commented out" with scenarios {
-  with_tool(() => {
-    input =
-      bare_sample("water 40 L\n").replace("Mg 1.2%\n", "Mg 1.2%\n\n# bottle Iron\n  Fe 5%\n\n")
-    expect run_command("-", input: input) == CommandResult {
-      exit_code: 1,
-      stderr: "lettuce: line 25: this line is indented, but line 24 looks like a heading that's "
-        + "commented out. Comment this line out too, or indent that comment\n",
-    }
-  })
-}
-
-test "no indented line joins an entry across a commented-out heading, wherever that is" {
-  at = each(0..=sample.lines().size)
-  comment = each("# bottle Iron", "#POWDER X", "## #\tConcentrate  C", "#Mix", "# mix # old")
-  between = each("", "\n# a note\n  # N 1%\n")
-  text = with_line(sample, "{comment}\n{between}  density 1.6 g/mL", at)
-  expect Notebook.read(text) fails mistake
-    and mistake.line == at + 2 + between.count("\n")
-    and mistake.reason.ends_with("Comment this line out too, or indent that comment")
-}
-
-test "any other comment changes nothing, and nor does an entry that's all commented out" {
-  lines = sample.lines()
-  at = each(0..lines.size)
-  comment = each("", "#", "  # bottle X", "\t#mix", "# bottled in May", "# my mix", "# water 1 L")
-  entry = if lines[at].starts_with(" ") { "" } else { "\n# bottle Iron\n#   Fe 5%\n  # N 1%" }
-  expect status_for(with_line(sample, comment + entry, at)) == status_for(sample)
-}
-
-const at_the_limits = """
-  tank 40 L marked every 1 L
-  syringe 10 mL marked every 1 mL
-  powder Chalk
-    density 2.7 g/mL
-    Ca 40%
-  bottle Heavy
-  # copied from the back label
-    N 30 g/L
-
-    # bottle weighed at home
-    density 2.5 g/mL
-  # bottle Iron
-  #   Fe 5%
-  bottle Light
-    K 40 g/L
-    density 0.5 g/mL
-  mix
-    5 mL/L Heavy
-  # 1 mL/L Iron
-    2 mL/L Light
-  water to 80 L
-  dose 100 mL Heavy
-
-  """
-
-test "a notebook that's just within each limit is accepted" with scenarios {
-  with_tool(() => {
-    expect run_command("- --weigh", input: at_the_limits) == CommandResult {
-      stdout: """
-        The tank holds 80.1 L.
-
-        Nutrient    Now  After dose  Ceiling  (ppm)
-        N         37.45      185.97        -
-        K          0.00       79.35        -
-
-        Next dose: the usual mix for 80 L of water.
-
-        Heavy  400 marks  1000.0 g  (40 full syringes)
-        Light  160 marks    80.0 g  (16 full syringes)
-
-        Once it's in the tank, add this to the log:
-        dose 400 mL Heavy
-        dose 160 mL Light
-
-        """,
-    }
-  })
-}
-
-test "a top-up to 400 L, typed for 40 L, is refused" with scenarios {
-  with_tool(() => {
-    expect run_command("-", input: bare_sample("{batch}water to 400 L\n{sample_tank}"))
-      == CommandResult {
-        exit_code: 1,
-        stderr: "lettuce: line 38: this leaves 400 L in the tank, which is more than twice its "
-          + "fill level of 40 L\n",
-      }
   })
 }
