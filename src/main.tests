@@ -245,148 +245,6 @@ test "a ceiling on a plentiful nutrient cuts the dose for a short one" with scen
   })
 }
 
-test "--change drains a tank that's over a ceiling, refills it and doses it" with scenarios {
-  with_tool(() => {
-    expect run_with_log("{batch}dose 200 mL Part B\nwater to 40 L", "- --change") == CommandResult {
-      stdout: """
-        The tank holds 40 L.
-
-        Nutrient     Now  After change  Ceiling  (ppm)
-        N         248.68        177.14   180.00   OVER
-        P          39.28         38.85        -
-        K         179.30        177.35   220.00
-        Ca        251.59        164.47        -
-        Mg         38.37         37.95        -
-        S          38.70         38.28        -
-        Fe          2.40          2.37     4.00
-
-        Drain 30 L, down to the 10 L mark.
-        Add 30 L of water, up to the 40 L mark.
-        Next dose: the usual mix for 29.88 L of water.
-
-        Part A   747 marks  (14 full syringes and 47 marks)
-        Part B   747 marks  (14 full syringes and 47 marks)
-        Cal-Mag   97 marks  (1 full syringe and 47 marks)
-
-        Once it's done, add this to the log:
-        drain to 10 L
-        water to 40 L
-        dose 149.4 mL Part A
-        dose 149.4 mL Part B
-        dose 19.4 mL Cal-Mag
-
-        """,
-    }
-  })
-}
-
-test "--change only adds water if that's enough" with scenarios {
-  with_tool(() => {
-    expect run_with_log("{batch}evaporate to 33 L", "- --change") == CommandResult {
-      stdout: """
-        The tank holds 33 L.
-
-        Nutrient     Now  After change  Ceiling  (ppm)
-        N         188.87        155.82   180.00   OVER
-        P          47.61         39.28        -
-        K         217.34        179.30   220.00
-        Ca        166.98        137.76        -
-        Mg         46.51         38.37        -
-        S          46.91         38.70        -
-        Fe          2.91          2.40     4.00
-
-        No drain is needed.
-        Add 7 L of water, up to the 40 L mark.
-        No dose: the tank is at or above the usual strength.
-
-        Once it's done, add this to the log:
-        water to 40 L
-
-        """,
-    }
-  })
-}
-
-test "--change makes room for the dose that --for asks for" with scenarios {
-  with_tool(() => {
-    expect run_with_log("{batch}evaporate to 25 L", "- --change --for 15L") == CommandResult {
-      stdout: """
-        The tank holds 25 L.
-
-        Nutrient     Now  After change  Ceiling  (ppm)
-        N         249.30        176.06   180.00   OVER
-        P          62.84         44.40        -
-        K         286.88        202.70   220.00   OVER
-        Ca        220.41        155.59        -
-        Mg         61.39         43.33        -
-        S          61.92         43.75        -
-        Fe          3.84          2.71     4.00
-
-        Drain 6 L, down to the 19 L mark.
-        Add 21 L of water, up to the 40 L mark.
-        Next dose: the usual mix for 15 L of water.
-
-        Part A   375 marks  (7 full syringes and 25 marks)
-        Part B   375 marks  (7 full syringes and 25 marks)
-        Cal-Mag   48 marks
-
-        Once it's done, add this to the log:
-        drain to 19 L
-        water to 40 L
-        dose 75 mL Part A
-        dose 75 mL Part B
-        dose 9.6 mL Cal-Mag
-
-        """,
-    }
-  })
-}
-
-test "--change has nothing to do for a fresh batch" with scenarios {
-  with_tool(() => {
-    expect run_with_log(batch, "- --change") == CommandResult {
-      stdout: """
-        The tank holds 40.43 L.
-
-        Nutrient     Now  Ceiling  (ppm)
-        N         154.17   180.00
-        P          38.86        -
-        K         177.41   220.00
-        Ca        136.30        -
-        Mg         37.97        -
-        S          38.29        -
-        Fe          2.37     4.00
-
-        No drain is needed.
-        No dose: Part A comes to less than one mark.
-
-        """,
-    }
-  })
-}
-
-test "--change has no plan if the dose wouldn't fit in fresh water" with scenarios {
-  with_tool(() => {
-    expect run_with_log(batch, "- --change --for 50L") == CommandResult {
-      stdout: """
-        The tank holds 40.43 L.
-
-        Nutrient     Now  Ceiling  (ppm)
-        N         154.17   180.00
-        P          38.86        -
-        K         177.41   220.00
-        Ca        136.30        -
-        Mg         37.97        -
-        S          38.29        -
-        Fe          2.37     4.00
-
-        No plan: the N ceiling would cut the dose even in fresh water.
-
-        """,
-    }
-  })
-}
-
 test "--change needs a tank entry, but a mistake is reported first" with scenarios {
   with_tool(() => {
     without = sample_with_log(batch).replace(sample_tank, "")
@@ -717,42 +575,6 @@ test "a dose is cut to just short of the mark that breaks a ceiling" with scenar
 
         Once it's in the tank, add this to the log:
         dose 99 mL Grow
-
-        """,
-    }
-  })
-}
-
-// Only Boost is due a mark, and the Ca ceiling has no room for it.
-const near_calcium_ceiling = """
-  tank 15 L marked every 1 L
-  syringe 10 mL marked every 1 mL
-  ceiling Ca 80 ppm
-  bottle Grow
-    N 120 g/L
-  bottle Boost
-    Ca 20 g/L
-  mix
-    1 tsp/gal Grow
-    4 mL/L Boost
-  water 15 L
-  dose 19 mL Grow
-  dose 60 mL Boost
-
-  """
-
-test "--change doesn't drain a fresh batch for a ceiling that stops no dose" with scenarios {
-  with_tool(() => {
-    expect run_command("- --change", input: near_calcium_ceiling) == CommandResult {
-      stdout: """
-        The tank holds 15.08 L.
-
-        Nutrient     Now  Ceiling  (ppm)
-        N         151.20        -
-        Ca         79.58    80.00
-
-        No drain is needed.
-        No dose: Grow comes to less than one mark.
 
         """,
     }

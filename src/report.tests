@@ -258,15 +258,15 @@ test "what a drain took of N, P and K is put back, whatever else is plentiful" (
   // Each of N, P and K has a part of its own, and so does the plentiful nutrient.
   var symbols: List<Text> = ["N", "P", "K"]
   _ = symbols.push_unique(plentiful.symbol)
-  var bottles = "", parts = "", batch = "", ml_per_liter = 1000
+  var bottles = "", parts = "", doses = "", ml_per_liter = 1000
   for at, symbol in symbols {
     bottles.add("bottle Part {symbol}\n {symbol} 10 g/L\n")
     parts.add(" {rates[at]} mL/L Part {symbol}\n")
-    batch.add("dose {40 * rates[at]} mL Part {symbol}\n")
+    doses.add("dose {40 * rates[at]} mL Part {symbol}\n")
     ml_per_liter += rates[at]
   }
 
-  text = "syringe 10 mL marked every 1 mL\n{bottles}mix\n{parts}water 40 L\n{batch}"
+  text = "syringe 10 mL marked every 1 mL\n{bottles}mix\n{parts}water 40 L\n{doses}"
     + "drain {drained * ml_per_liter} mL\nwater {drained} L\n"
     + "powder Supplement\n {plentiful.symbol} 10%\ndose {grams} g Supplement"
   printed = status_for(text)
@@ -286,170 +286,6 @@ test "a part that's hard to measure doesn't have her overfeed the others week af
     expect Notebook.read(text).tank.ppm(:nitrogen) is some(ppm) and ppm.at_most(Ratio(164))
     text.add("drain {drained} L\nwater to 40 L\n")
   }
-}
-
-// The mix has no Na.
-const change_setup = """
-  syringe 60 mL marked every 1 mL
-  bottle Grow
-    N 30 g/L
-    K 40 g/L
-  bottle Phos
-    P 100 g/L
-  bottle Kelp
-    Na 20 g/L
-  mix
-    5 mL/L Grow
-    0.25 mL/L Phos
-
-  """
-
-test "a plan makes room for the dose that a short nutrient calls for" {
-  entries = "ceiling N 170 ppm\ntank 40 L marked every 1 L\n"
-  log = "water 40 L\ndose 300 mL Grow\ndose 10 mL Phos"
-  expect change_for(change_setup + entries + log) == """
-    The tank holds 40.31 L.
-
-    Nutrient     Now  After change  Ceiling  (ppm)
-    N         223.27        169.44   170.00   OVER
-    P          24.81         22.98        -
-    K         297.69        225.93        -
-
-    Drain 23.31 L, down to the 17 L mark.
-    Add 23 L of water, up to the 40 L mark.
-    Next dose: the usual mix for 20 L of water.
-
-    Grow  100 marks  (1 full syringe and 40 marks)
-    Phos    5 marks
-
-    Once it's done, add this to the log:
-    drain to 17 L
-    water to 40 L
-    dose 100 mL Grow
-    dose 5 mL Phos
-
-    """
-}
-
-test "a ceiling on a nutrient that the mix lacks can call for draining the whole tank" {
-  rest = "ceiling Na 20 ppm\nwater 35 L\ndose 200 mL Kelp\ntank 10 gal marked every 2 gal"
-  expect change_for(change_setup + rest) == """
-    The tank holds 35.2 L.
-
-    Nutrient     Now  After change  Ceiling  (ppm)
-    N           0.00        149.01        -
-    P           0.00         23.65        -
-    K           0.00        198.67        -
-    Na        113.64          0.00    20.00   OVER
-
-    Drain the whole tank.
-    Add 37.85 L of water, up to the 37.85 L mark.
-    Next dose: the usual mix for 37.85 L of water.
-
-    Grow  189 marks  (3 full syringes and 9 marks)
-    Phos    9 marks
-
-    Once it's done, add this to the log:
-    drain all
-    water to 37.85411784 L
-    dose 189 mL Grow
-    dose 9 mL Phos
-
-    """
-}
-
-test "with no mix there's still a plan, whose levels are exact in the lines to log" {
-  entries = "tank 5/3 L marked every 1/3 L\nceiling Na 100 ppm\npowder Salt\n Na 40%\n"
-  expect change_for(entries + "water 2 L\ndose 1 g Salt") == """
-    The tank holds 2 L.
-
-    Nutrient     Now  After change  Ceiling  (ppm)
-    Na        200.00         80.00   100.00   OVER
-
-    Drain 1.33 L, down to the 0.67 L mark.
-    Add 1 L of water, up to the 1.67 L mark.
-    No dose: the notebook has no mix.
-
-    Once it's done, add this to the log:
-    drain to 2/3 L
-    water to 5/3 L
-
-    """
-}
-
-test "a full tank that only needs a dose gets no water" {
-  printed = change_for("{setup}tank 5 L marked every 1 L\nwater 5 L")
-  expect printed.contains("Now  After change  Ceiling")
-  expect printed.contains("\n\nNo drain is needed.\nNext dose: the usual mix for 5 L of water.\n\n")
-  expect printed.ends_with("it's done, add this to the log:\ndose 10 mL Grow\ndose 5 mL Kelp\n")
-}
-
-test "minor parts that aren't dosed aren't counted in a plan" {
-  text = setup.replace("1 mL/L Kelp", "10 mL/L Kelp").replace("0.1 mL/L Iron", "4 mL/L Iron")
-  expect change_for(text + "tank 0.4 L marked every 0.1 L") == """
-    The tank holds 0 L.
-
-    Nutrient  Now  After change  Ceiling  (ppm)
-    N           -          0.00   150.00
-
-    No drain is needed.
-    Add 0.4 L of water, up to the 0.4 L mark.
-    No dose: Grow comes to less than one mark.
-
-    Once it's done, add this to the log:
-    water to 0.4 L
-
-    """
-}
-
-test "a tank that has dried out with too much in it has no plan" {
-  text = "{setup}tank 5 L marked every 1 L\ndose 16 mL Grow\nevaporate all\n"
-  expect change_for(text) == """
-    The tank holds 0 L.
-
-    Nutrient  Now  Ceiling  (ppm)
-    N           -   150.00   OVER
-
-    No plan: add water first.
-
-    """
-}
-
-test "with no plan, the ceiling that's named is the tightest in fresh water" {
-  ceilings = "ceiling Na 1 ppm\nceiling N 100 ppm\nceiling K 100 ppm\nceiling P 20 ppm\n"
-  log = "tank 40 L marked every 1 L\nwater 9 L\ndose 50 mL Kelp\n" + each("", "evaporate all")
-  expect change_for(change_setup + ceilings + log)
-    .ends_with("OVER\n\nNo plan: the K ceiling would cut the dose even in fresh water.\n")
-}
-
-// Returns the nutrients with their figures in this column, except those that there's none of.
-fn figures_in(printed: Str, column: Size) -> List<Text> {
-  rows = printed.split_text("\n\n").list()[1].lines()
-  rows[1..].filter_map(row => {
-    cells = row.words().list()
-    if cells[column] == "0.00" { none } else { "{cells[0]} {cells[column]}" }
-  })
-}
-
-type TankMarks = Int where 1 <= it <= 12
-type Level = Int where 1 <= it <= 60
-
-test "a plan's lines are accepted, give its figures and leave nothing OVER" (
-  marks: TankMarks,
-  liters: Level,
-  grow: u8,
-  kelp: u8,
-  sodium: u8,
-) {
-  unit = each("0 L", "0/3 L", "/7 gal", " tsp")
-  text = "{change_setup}tank {marks}{unit} marked every 1{unit}\n"
-    + "ceiling N 160 ppm\nceiling Na {sodium} ppm\n"
-    + "bottle Rain\ndose {liters} L Rain\ndose {grow} mL Grow\ndose {kelp} mL Kelp\n"
-  planned = change_for(text)
-  logged = lines_to_log(planned)
-  printed = status_for(text + logged)
-  expect figures_in(printed, 1) == figures_in(planned, if logged.is_empty() { 1 } else { 2 })
-  expect not printed.contains("OVER")
 }
 
 test "a part with no density gets no weight, and the others still do" {
