@@ -11,6 +11,22 @@ pub const sample_tank = "tank 40 L marked every 1 L\n"
 pub const batch = "water 40 L\ndose 200 mL Part A\ndose 200 mL Part B\ndose 26 mL Cal-Mag\n"
 pub const refilled_batch = "{batch}drain 10 L\nwater to 40 L"
 
+// A mix whose Iron is hard to measure, and whose Kelp lists no nutrients. It has no log.
+pub const three_bottles = """
+  syringe 10 mL marked every 1 mL
+  ceiling N 150 ppm
+  bottle Grow
+    N 50 g/L
+  bottle Iron
+    Fe 20 g/L
+  bottle Kelp
+  mix
+    2 mL/L Grow
+    0.1 mL/L Iron
+    1 mL/L Kelp
+
+  """
+
 // Returns the sample notebook with another log, which starts on line 46.
 pub fn sample_with_log(log: Str) -> Text { sample.cut_text("\n2027-").0 + log }
 

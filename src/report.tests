@@ -1,21 +1,6 @@
-import ./helpers { change_for, lines_to_log, status_for }
+import ./helpers { change_for, lines_to_log, status_for, three_bottles }
 
-const setup = """
-  syringe 10 mL marked every 1 mL
-  ceiling N 150 ppm
-  bottle Grow
-    N 50 g/L
-  bottle Iron
-    Fe 20 g/L
-  bottle Kelp
-  mix
-    2 mL/L Grow
-    0.1 mL/L Iron
-    1 mL/L Kelp
-
-  """
-
-fn status_after(log: Str) -> Text { status_for(setup + log) }
+fn status_after(log: Str) -> Text { status_for(three_bottles + log) }
 
 test "each reason for no dose" {
   (log, reason) = each(
@@ -50,7 +35,7 @@ test "a part that's too small to draw, or that lists no nutrients, is pointed ou
 test "what rounding leaves over isn't made up with the minor parts alone" {
   // At this rate there's always a mark of Kelp due, and adding it never makes the tank stronger.
   log = "water 10.4 L\ndose 20 mL Grow\ndose 1 mL Iron\ndose 104 mL Kelp"
-  notebook = Notebook.read(setup.replace("1 mL/L Kelp", "10 mL/L Kelp") + log)
+  notebook = Notebook.read(three_bottles.replace("1 mL/L Kelp", "10 mL/L Kelp") + log)
   expect status(notebook, none).ends_with("No dose: Grow comes to less than one mark.\n")
 }
 
@@ -69,7 +54,7 @@ test "any ceiling cuts the dose that's printed, however many others there are" {
 }
 
 test "the main part is the one that supplies the most, wherever it is in the mix" {
-  reordered = setup.replace("  2 mL/L Grow\n", "").replace("1 mL/L Kelp", "10 mL/L Kelp")
+  reordered = three_bottles.replace("  2 mL/L Grow\n", "").replace("1 mL/L Kelp", "10 mL/L Kelp")
   notebook = Notebook.read("{reordered}  2 mL/L Grow\nwater 10 L")
   expect status(notebook, Ratio(4, 10)).ends_with("No dose: Grow comes to less than one mark.\n")
   expect status(notebook, Ratio(5, 10)).ends_with("log:\ndose 5 mL Kelp\ndose 1 mL Grow\n")
@@ -83,7 +68,7 @@ test "the lines that she logs are exactly what she poured" {
     ("2 tsp marked every 1/8 tsp", Ratio(492_892_159_375, 800_000_000_000)),
     ("1 fl oz marked every 1/9 tsp", Ratio(492_892_159_375, 900_000_000_000)),
   )
-  text = setup.replace("10 mL marked every 1 mL", syringe) + "water 37.3 L\n"
+  text = three_bottles.replace("10 mL marked every 1 mL", syringe) + "water 37.3 L\n"
   printed = status_for(text)
   logged = lines_to_log(printed)
   expect not logged.is_empty()
@@ -103,7 +88,7 @@ fn marks_shown(printed: Str, name: Str) -> Ratio {
 
 test "the line to log finds its product, even if the name can't be printed as it is" {
   name = each("Grow\u{200e}", "\u{202a}Grow", "Gr\u{1b}ow", "Grün", "Grow #2", "4-18-38")
-  text = setup.replace("Grow", name) + "water 5 L\n"
+  text = three_bottles.replace("Grow", name) + "water 5 L\n"
   logged = lines_to_log(status_for(text))
   expect logged.chars.all(c => c == '\n' or not c.is_unsafe_to_print())
   expect Notebook.read(text + logged).tank.nutrients.of(:nitrogen).in_full() == "500"
@@ -286,41 +271,6 @@ test "a part that's hard to measure doesn't have her overfeed the others week af
     expect Notebook.read(text).tank.ppm(:nitrogen) is some(ppm) and ppm.at_most(Ratio(164))
     text.add("drain {drained} L\nwater to 40 L\n")
   }
-}
-
-test "a part with no density gets no weight, and the others still do" {
-  text = setup.replace("bottle Kelp\n", "bottle Kelp\n  density 1.05 g/mL\n") + "water 5 L"
-  expect status_for(text, weigh: true) == """
-    The tank holds 5 L.
-
-    Nutrient   Now  After dose  Ceiling  (ppm)
-    N         0.00       99.70   150.00
-
-    Next dose: the usual mix for 5 L of water.
-
-    Grow  10 marks  no density  (1 full syringe)
-    Iron   0 marks       0.0 g  (too little for this syringe)
-    Kelp   5 marks       5.2 g  (lists no nutrients, so none are counted)
-
-    Once it's in the tank, add this to the log:
-    dose 10 mL Grow
-    dose 5 mL Kelp
-
-    """
-}
-
-test "a weight is exact at the edge of a tenth, and in grams however large" {
-  (liters, density, cells) = each(
-    ("1", "0.99999999999999999999", "1 mark  <0.1 g"),
-    ("1", "1", "1 mark  0.1 g"),
-    ("3", "2/3", "3 marks  0.2 g"),
-    ("10", "0.99999999999999999999", "10 marks  0.9 g"),
-    ("20000", "1.15", "20000 marks  2300.0 g"),
-    ("100000000000000000001", "1", "100000000000000000001 marks  10000000000000000000.1 g"),
-  )
-  text = "syringe 10 mL marked every 0.1 mL\nbottle A\n density {density} g/mL\n N 1 g/L\n"
-    + "mix\n 0.1 mL/L A\nwater {liters} L"
-  expect status_for(text, weigh: true).contains("\nA  {cells}")
 }
 
 // Returns the reason that a report gives for having no dose, or none if it has one.

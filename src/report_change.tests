@@ -1,6 +1,6 @@
 // The report for --change. plan.tests has the choice of a drain.
 import server/scenarios { CommandResult, run_command }
-import ./helpers { batch, change_for, lines_to_log, status_for }
+import ./helpers { batch, change_for, lines_to_log, status_for, three_bottles }
 import ./main { run_with_log, with_tool }
 
 // The mix has no Na.
@@ -221,7 +221,8 @@ test "--change only adds water if that's enough" with scenarios {
 }
 
 test "minor parts that aren't dosed aren't counted in a plan" {
-  text = setup.replace("1 mL/L Kelp", "10 mL/L Kelp").replace("0.1 mL/L Iron", "4 mL/L Iron")
+  text =
+    three_bottles.replace("1 mL/L Kelp", "10 mL/L Kelp").replace("0.1 mL/L Iron", "4 mL/L Iron")
   expect change_for(text + "tank 0.4 L marked every 0.1 L") == """
     The tank holds 0 L.
 
@@ -239,7 +240,7 @@ test "minor parts that aren't dosed aren't counted in a plan" {
 }
 
 test "a full tank that only needs a dose gets no water" {
-  printed = change_for("{setup}tank 5 L marked every 1 L\nwater 5 L")
+  printed = change_for("{three_bottles}tank 5 L marked every 1 L\nwater 5 L")
   expect printed.contains("Now  After change  Ceiling")
   expect printed.contains("\n\nNo drain is needed.\nNext dose: the usual mix for 5 L of water.\n\n")
   expect printed.ends_with("it's done, add this to the log:\ndose 10 mL Grow\ndose 5 mL Kelp\n")
@@ -334,7 +335,7 @@ test "with no plan, the ceiling that's named is the tightest in fresh water" {
 }
 
 test "a tank that has dried out with too much in it has no plan" {
-  text = "{setup}tank 5 L marked every 1 L\ndose 16 mL Grow\nevaporate all\n"
+  text = "{three_bottles}tank 5 L marked every 1 L\ndose 16 mL Grow\nevaporate all\n"
   expect change_for(text) == """
     The tank holds 0 L.
 
