@@ -4,6 +4,8 @@ import ./notebook { Notebook }
 import ./ratio { Ratio }
 import ./report
 
+pub type MarksPerLiter = Int where 1 <= it <= 9
+
 pub const sample: Str = embed "../example.txt"
 pub const sample_tank = "tank 40 L marked every 1 L\n"
 

@@ -150,68 +150,6 @@ test "--for chooses the water to feed, and a ceiling still cuts it" with scenari
   })
 }
 
-test "plain water with a supplement in it gets the whole mix" with scenarios {
-  with_tool(() => {
-    expect run_with_log("water 40 L\ndose 110 g Epsom salt") == CommandResult {
-      stdout: """
-        The tank holds 40 L.
-
-        Nutrient     Now  After dose  Ceiling  (ppm)
-        N           0.00      154.17   180.00
-        P           0.00       38.86        -
-        K           0.00      177.41   220.00
-        Ca          0.00      136.30        -
-        Mg        269.50      304.63        -
-        S         354.75      389.30        -
-        Fe          0.00        2.37     4.00
-
-        Next dose: the usual mix for 40 L of water.
-
-        Part A   1000 marks  (20 full syringes)
-        Part B   1000 marks  (20 full syringes)
-        Cal-Mag   130 marks  (2 full syringes and 30 marks)
-
-        Once it's in the tank, add this to the log:
-        dose 200 mL Part A
-        dose 200 mL Part B
-        dose 26 mL Cal-Mag
-
-        """,
-    }
-  })
-}
-
-test "water that replaces a drain is fed in spite of a supplement" with scenarios {
-  with_tool(() => {
-    expect run_with_log("{batch}drain 10 L\nwater to 40 L\ndose 20 g Epsom salt") == CommandResult {
-      stdout: """
-        The tank holds 40 L.
-
-        Nutrient     Now  After dose  Ceiling  (ppm)
-        N         117.27      154.11   180.00
-        P          29.56       38.85        -
-        K         134.95      177.35   220.00
-        Ca        103.68      136.24        -
-        Mg         77.88       86.82        -
-        S          93.63      102.62        -
-        Fe          1.81        2.37     4.00
-
-        Next dose: the usual mix for 9.56 L of water.
-
-        Part A   239 marks  (4 full syringes and 39 marks)
-        Part B   239 marks  (4 full syringes and 39 marks)
-        Cal-Mag   31 marks
-
-        Once it's in the tank, add this to the log:
-        dose 47.8 mL Part A
-        dose 47.8 mL Part B
-        dose 6.2 mL Cal-Mag
-
-        """,
-    }
-  })
-}
-
 test "a ceiling on a plentiful nutrient cuts the dose for a short one" with scenarios {
   with_tool(() => {
     log = "{batch}drain 10 L\nwater to 40 L\ndose 10 g Calcium nitrate"

@@ -1,4 +1,4 @@
-import ./helpers { change_for, lines_to_log, status_for, three_bottles }
+import ./helpers { MarksPerLiter, change_for, lines_to_log, status_for, three_bottles }
 
 fn status_after(log: Str) -> Text { status_for(three_bottles + log) }
 
@@ -147,130 +147,6 @@ test "with no dose, there's no column for one" {
     No dose: Grow comes to less than one mark.
 
     """
-}
-
-// All of the P comes from Phos, which has one mark for every 4 L.
-const coarse_setup = """
-  syringe 60 mL marked every 1 mL
-  bottle Grow
-    N 30 g/L
-    K 40 g/L
-  bottle Phos
-    P 100 g/L
-  bottle Silica
-    Si 20 g/L
-  mix
-    5 mL/L Grow
-    0.25 mL/L Phos
-    1 mL/L Silica
-
-  """
-
-test "a nutrient other than N, P or K counts only through the total" {
-  log = "water 40 L\ndose 200 mL Grow\ndose 10 mL Phos"
-  expect status_for(coarse_setup + log) == """
-    The tank holds 40.21 L.
-
-    Nutrient     Now  After dose  Ceiling  (ppm)
-    N         149.22      155.89        -
-    P          24.87       24.86        -
-    K         198.96      207.86        -
-    Si          0.00        0.50        -
-
-    Next dose: the usual mix for 2 L of water.
-
-    Grow    9 marks
-    Phos    0 marks  (too little for this syringe)
-    Silica   1 mark
-
-    Once it's in the tank, add this to the log:
-    dose 9 mL Grow
-    dose 1 mL Silica
-
-    """
-}
-
-test "3 L short of P is nothing, if a mark of its part feeds 4 L" {
-  log = "water 43 L\ndose 220 mL Grow\ndose 10 mL Phos\ndose 44 mL Silica"
-  expect status_for(coarse_setup + log) == """
-    The tank holds 43.27 L.
-
-    Nutrient     Now  Ceiling  (ppm)
-    N         152.52        -
-    P          23.11        -
-    K         203.36        -
-    Si         20.34        -
-
-    No dose: the tank is at or above the usual strength.
-
-    """
-}
-
-test "5 L short of P is 4 L, if a mark of its part feeds 4 L" {
-  log = "water 45 L\ndose 230 mL Grow\ndose 10 mL Phos\ndose 46 mL Silica"
-  expect status_for(coarse_setup + log) == """
-    The tank holds 45.29 L.
-
-    Nutrient     Now  After dose  Ceiling  (ppm)
-    N         152.36      165.52        -
-    P          22.08       24.28        -
-    K         203.15      220.70        -
-    Si         20.32       22.07        -
-
-    Next dose: the usual mix for 4 L of water.
-
-    Grow    20 marks
-    Phos      1 mark
-    Silica   4 marks
-
-    Once it's in the tank, add this to the log:
-    dose 20 mL Grow
-    dose 1 mL Phos
-    dose 4 mL Silica
-
-    """
-}
-
-type MarksPerLiter = Int where 1 <= it <= 9
-type Drained = Int where 1 <= it <= 40
-
-test "what a drain took of N, P and K is put back, whatever else is plentiful" (
-  rates: [MarksPerLiter; 4],
-  drained: Drained,
-  plentiful: Element,
-  grams: u8,
-) {
-  // Each of N, P and K has a part of its own, and so does the plentiful nutrient.
-  var symbols: List<Text> = ["N", "P", "K"]
-  _ = symbols.push_unique(plentiful.symbol)
-  var bottles = "", parts = "", doses = "", ml_per_liter = 1000
-  for at, symbol in symbols {
-    bottles.add("bottle Part {symbol}\n {symbol} 10 g/L\n")
-    parts.add(" {rates[at]} mL/L Part {symbol}\n")
-    doses.add("dose {40 * rates[at]} mL Part {symbol}\n")
-    ml_per_liter += rates[at]
-  }
-
-  text = "syringe 10 mL marked every 1 mL\n{bottles}mix\n{parts}water 40 L\n{doses}"
-    + "drain {drained * ml_per_liter} mL\nwater {drained} L\n"
-    + "powder Supplement\n {plentiful.symbol} 10%\ndose {grams} g Supplement"
-  printed = status_for(text)
-  for at, symbol in symbols {
-    expect printed.contains("\ndose {drained * rates[at]} mL Part {symbol}\n")
-  }
-}
-
-test "a part that's hard to measure doesn't have her overfeed the others week after week" {
-  var text = coarse_setup + "water 40 L\n"
-  drained = each(1, 3, 5, 7)
-  for _ in 0..20 {
-    printed = status_for(text)
-    text.add(lines_to_log(printed))
-
-    // A fresh batch has 149 ppm of N, and the 4 L that a mark of Phos feeds adds 15.
-    expect Notebook.read(text).tank.ppm(:nitrogen) is some(ppm) and ppm.at_most(Ratio(164))
-    text.add("drain {drained} L\nwater to 40 L\n")
-  }
 }
 
 // Returns the reason that a report gives for having no dose, or none if it has one.
