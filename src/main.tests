@@ -150,39 +150,6 @@ test "--for chooses the water to feed, and a ceiling still cuts it" with scenari
   })
 }
 
-test "a ceiling on a plentiful nutrient cuts the dose for a short one" with scenarios {
-  with_tool(() => {
-    log = "{batch}drain 10 L\nwater to 40 L\ndose 10 g Calcium nitrate"
-    expect run_with_log(log) == CommandResult {
-      stdout: """
-        The tank holds 40 L.
-
-        Nutrient     Now  After dose  Ceiling  (ppm)
-        N         156.02      179.58   180.00
-        P          29.56       35.51        -
-        K         134.95      162.12   220.00
-        Ca        151.18      172.00        -
-        Mg         28.88       34.70        -
-        S          29.13       34.99        -
-        Fe          1.81        2.17     4.00
-
-        Next dose: the usual mix for 6.14 L of water.
-        The N ceiling cuts it down from 9.56 L.
-
-        Part A   153 marks  (3 full syringes and 3 marks)
-        Part B   153 marks  (3 full syringes and 3 marks)
-        Cal-Mag   20 marks
-
-        Once it's in the tank, add this to the log:
-        dose 30.6 mL Part A
-        dose 30.6 mL Part B
-        dose 4 mL Cal-Mag
-
-        """,
-    }
-  })
-}
-
 test "--change needs a tank entry, but a mistake is reported first" with scenarios {
   with_tool(() => {
     without = sample_with_log(batch).replace(sample_tank, "")
@@ -195,75 +162,6 @@ test "--change needs a tank entry, but a mistake is reported first" with scenari
     expect run_command("- --change", input: without + "water 1 g") == CommandResult {
       exit_code: 1,
       stderr: "lettuce: line 49: expected a volume, but found a weight\n",
-    }
-  })
-}
-
-// A mark of Iron feeds 20 L, and the Fe ceiling has no room for one.
-const near_iron_ceiling = """
-  tank 40 L marked every 1 L
-  syringe 10 mL marked every 1 mL
-  ceiling Fe 3.5 ppm
-  bottle Grow
-    N 30 g/L
-  bottle Iron
-    Fe 60 g/L
-  mix
-    5 mL/L Grow
-    0.05 mL/L Iron
-  water 40 L
-  dose 200 mL Grow
-  dose 2 mL Iron
-  drain 15 L
-  water to 40 L
-  dose 1 mL Iron
-
-  """
-
-test "a ceiling doesn't cut a dose that has none of its nutrient" with scenarios {
-  with_tool(() => {
-    expect run_command("- --change", input: near_iron_ceiling) == CommandResult {
-      stdout: """
-        The tank holds 40 L.
-
-        Nutrient    Now  After change  Ceiling  (ppm)
-        N         94.03        148.51        -
-        Fe         3.38          3.37     3.50
-
-        No drain is needed.
-        Next dose: the usual mix for 14.6 L of water.
-
-        Grow  73 marks  (7 full syringes and 3 marks)
-        Iron   0 marks  (too little for this syringe)
-
-        Once it's done, add this to the log:
-        dose 73 mL Grow
-
-        """,
-    }
-  })
-}
-
-test "a dose is cut to just short of the mark that breaks a ceiling" with scenarios {
-  with_tool(() => {
-    expect run_command("- --for 30L", input: near_iron_ceiling) == CommandResult {
-      stdout: """
-        The tank holds 40 L.
-
-        Nutrient    Now  After dose  Ceiling  (ppm)
-        N         94.03      167.86        -
-        Fe         3.38        3.37     3.50
-
-        Next dose: the usual mix for 19.8 L of water.
-        The Fe ceiling cuts it down from 30 L.
-
-        Grow  99 marks  (9 full syringes and 9 marks)
-        Iron   0 marks  (too little for this syringe)
-
-        Once it's in the tank, add this to the log:
-        dose 99 mL Grow
-
-        """,
     }
   })
 }

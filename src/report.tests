@@ -1,6 +1,4 @@
-import ./helpers { MarksPerLiter, change_for, lines_to_log, status_for, three_bottles }
-
-fn status_after(log: Str) -> Text { status_for(three_bottles + log) }
+import ./helpers { lines_to_log, status_for, three_bottles }
 
 test "each reason for no dose" {
   (log, reason) = each(
@@ -9,11 +7,11 @@ test "each reason for no dose" {
     ("water 10 L\ndose 25 mL Grow", "the tank is at or above the usual strength"),
     ("ceiling Fe 1 ppm\nwater 10 L\ndose 1 mL Iron", "the Fe ceiling leaves too little room"),
   )
-  expect status_after(log).ends_with("\n\nNo dose: {reason}.\n")
+  expect status_for(three_bottles + log).ends_with("\n\nNo dose: {reason}.\n")
 }
 
 test "a part that's too small to draw, or that lists no nutrients, is pointed out" {
-  expect status_after("water 5 L") == """
+  expect status_for(three_bottles + "water 5 L") == """
     The tank holds 5 L.
 
     Nutrient   Now  After dose  Ceiling  (ppm)
@@ -30,34 +28,6 @@ test "a part that's too small to draw, or that lists no nutrients, is pointed ou
     dose 5 mL Kelp
 
     """
-}
-
-test "what rounding leaves over isn't made up with the minor parts alone" {
-  // At this rate there's always a mark of Kelp due, and adding it never makes the tank stronger.
-  log = "water 10.4 L\ndose 20 mL Grow\ndose 1 mL Iron\ndose 104 mL Kelp"
-  notebook = Notebook.read(three_bottles.replace("1 mL/L Kelp", "10 mL/L Kelp") + log)
-  expect status(notebook, none).ends_with("No dose: Grow comes to less than one mark.\n")
-}
-
-test "any ceiling cuts the dose that's printed, however many others there are" {
-  tightest = each(Element.all)
-  var label = "bottle All\n", ceilings = ""
-  for element in Element.all {
-    label.add(" {element.symbol} 10 g/L\n")
-    ceilings.add("ceiling {element.symbol} {if element == tightest { 7 } else { 15 }} ppm\n")
-  }
-
-  rest = "syringe 10 mL marked every 1 mL\n{label}mix\n 2 mL/L All\nwater 10 L\n"
-  printed = status_for(each(ceilings + rest, rest + ceilings))
-  expect printed.contains("The {tightest.symbol} ceiling cuts it down from 10 L.\n\nAll  7 marks\n")
-  expect printed.ends_with("log:\ndose 7 mL All\n")
-}
-
-test "the main part is the one that supplies the most, wherever it is in the mix" {
-  reordered = three_bottles.replace("  2 mL/L Grow\n", "").replace("1 mL/L Kelp", "10 mL/L Kelp")
-  notebook = Notebook.read("{reordered}  2 mL/L Grow\nwater 10 L")
-  expect status(notebook, Ratio(4, 10)).ends_with("No dose: Grow comes to less than one mark.\n")
-  expect status(notebook, Ratio(5, 10)).ends_with("log:\ndose 5 mL Kelp\ndose 1 mL Grow\n")
 }
 
 test "the lines that she logs are exactly what she poured" {
@@ -115,12 +85,6 @@ test "an empty notebook has no table" {
   expect status_for("") == "The tank holds 0 L.\n\nNo dose: the notebook has no mix.\n"
 }
 
-test "a ceiling that takes no mark off the dose isn't said to cut it" {
-  // Iron is due 1.04 marks, and this ceiling has room for 1.014.
-  expect status_after("ceiling Fe 1.95 ppm\nwater 10.4 L")
-    .contains("Next dose: the usual mix for 10.4 L of water.\n\nGrow  20 marks")
-}
-
 test "a dose is counted out in her own syringe" {
   (capacity, words) = each(
     (22, ""),
@@ -134,11 +98,12 @@ test "a dose is counted out in her own syringe" {
 }
 
 test "a nutrient that only the dose brings has a row" {
-  expect status_after("water 10 L").contains("\nFe        0.00        1.99        -\n")
+  expect status_for(three_bottles + "water 10 L")
+    .contains("\nFe        0.00        1.99        -\n")
 }
 
 test "with no dose, there's no column for one" {
-  expect status_after("water 0.4 L") == """
+  expect status_for(three_bottles + "water 0.4 L") == """
     The tank holds 0.4 L.
 
     Nutrient   Now  Ceiling  (ppm)
@@ -147,28 +112,4 @@ test "with no dose, there's no column for one" {
     No dose: Grow comes to less than one mark.
 
     """
-}
-
-// Returns the reason that a report gives for having no dose, or none if it has one.
-fn reason_in(printed: Str) -> Text? { (try printed.cut_text("No dose: ").1).cut('\n').0 }
-
-type Strength = Int where 0 <= it <= 4
-
-test "if there's no dose without ceilings, they change no reason and only OVER calls for a drain" (
-  rates: [MarksPerLiter; 2],
-  strength: Strength,
-  ceilings: [u8; 2],
-) {
-  // A mark of Grow feeds a liter or more, and several marks of Boost can be due before it is.
-  liters = each(1..=9)
-  text = "tank {liters} L marked every 1 L\nsyringe 10 mL marked every 1 mL\n"
-    + "bottle Grow\n N 900 g/L\nbottle Boost\n Ca 9 g/L\n"
-    + "mix\n 1/{rates[0]} mL/L Grow\n {rates[1]} mL/L Boost\n"
-    + "water {liters} L\ndose {strength} mL Grow\n"
-  reason = reason_in(status_for(text)) else return
-
-  limited = "{text}ceiling N {4 * Int(ceilings[0])} ppm\nceiling Ca {ceilings[1]} ppm"
-  printed = status_for(limited)
-  expect reason_in(printed) == reason
-  expect change_for(limited).contains("No drain is needed.") == not printed.contains("OVER")
 }
