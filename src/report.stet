@@ -19,6 +19,7 @@ import ./tank { Tank }
 
 const no_mix = "the notebook has no mix"
 
+// The words that differ between an ordinary report and the one for --change.
 table Wording | after_title: Str | log_heading: Str {
   dose        | "After dose"     | "Once it's in the tank, add this to the log:\n"
   change      | "After change"   | "Once it's done, add this to the log:\n"
