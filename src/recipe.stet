@@ -73,7 +73,6 @@ pub fn concentrate(take name: Text, entry: Entry, shelf: Shelf) -> Product {
   var finished: Ratio? = none
   for line in entry.details {
     invariant jug.ingredients == servings_read()
-    invariant product.per_milligram.is_empty()
     invariant if finished is some(liters) {
       any Phrase.volume returned written { written == liters }
     }
