@@ -19,8 +19,9 @@ Start from a copy of [example.txt](example.txt), and put in your own syringe, la
 mix. Give a ceiling to each nutrient that a dose mustn't take too high, as in `ceiling N 180 ppm`.
 [What a notebook can say](#what-a-notebook-can-say) lists every kind of line.
 
-The log goes at the end. Add a line whenever you top up, drain or dose. The sample's last lines
-record that the level had dropped, and that 10 L were then drained and the tank was refilled:
+Replace the log at the end with your own, and add a line whenever you top up, drain or dose. The
+sample's last lines record that the level had dropped, and that 10 L were then drained and the tank
+was refilled:
 
 ```
 2027-01-07 evaporate to 37 L
